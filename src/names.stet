@@ -1,0 +1,102 @@
+// Domain names, and how a zone file shortens them.
+
+const max_label_size = 63
+
+// DNS allows 255 bytes on the wire, which is one more than the text with its final dot.
+pub const max_name_size = 254
+
+// The slash is for classless reverse zones (RFC 2317). None of these needs an escape in a zone
+// file.
+const label_bytes = ascii_set("abcdefghijklmnopqrstuvwxyz0123456789-_/")
+
+// A full domain name. `absolute` is its only spelling: in lower case, and with the final dot.
+pub type Name { pub readonly absolute: Text }
+  claim is_unambiguous(@absolute)
+
+pub Name is Equal
+
+pub Name is Shown, FromText {
+  misfit = "must be a domain name"
+
+  fn text(self) -> Text { @absolute }
+  fn read(text: Str) -> Name? {
+    Name(text) catch _ { return none }
+  }
+}
+
+pub table Flaw  | advice: Str {
+  empty_label   | "it has an empty label"
+  long_label    | "it has a label of over 63 bytes"
+  too_long      | "it's over 253 bytes long"
+  bad_character | "it may only have ASCII letters, digits, -, _ and /, or * as its first label"
+}
+
+pub data BadName { text: Text, flaw: Flaw }
+
+pub BadName is Shown {
+  fn text(self) -> Text { "\"{@text}\" isn't a domain name: {@flaw.advice}" }
+}
+
+// Reads a full name, in any case, with or without its final dot. "." is the root.
+pub fn Name.new(text: Str) -> Name fails BadName {
+  if text == "." { return Name { absolute: "." } }
+
+  absolute = text.trim_suffix(".").lower_ascii() + "."
+  if find_flaw(absolute) is some(flaw) { fail BadName { text, flaw } }
+  Name { absolute }
+}
+
+fn find_flaw(absolute: [u8]) -> Flaw? {
+  require absolute.last() == '.'
+
+  claim if result is none { is_unambiguous(absolute) }
+
+  if absolute.size > max_name_size { return :too_long }
+
+  var label_start = 0
+  for at, byte in absolute {
+    invariant label_start <= at and (label_start == at) == (at == 0 or absolute[at - 1] == '.')
+    invariant every i in 0..at { absolute[i] != '@' }
+    invariant every i in 1..at { absolute[i - 1] != '.' or absolute[i] != '.' }
+
+    if byte == '.' {
+      if at == label_start { return :empty_label }
+      if at - label_start > max_label_size { return :long_label }
+      label_start = at + 1
+    } else if not label_bytes.has(byte) and not (at == 0 and absolute.starts_with("*.")) {
+      return :bad_character
+    }
+  }
+
+  none
+}
+
+// What keeps a shortened name from being taken for "@" or for an absolute name.
+spec fn is_unambiguous(absolute: [u8]) -> Bool {
+  absolute.last() == '.'
+    and (every byte in absolute { byte != '@' })
+    and every i in 1..absolute.size { absolute[i - 1] != '.' or absolute[i] != '.' }
+}
+
+// Returns whether this name is `domain` or lies beneath it.
+pub fn Name.is_within(self, domain: Name) -> Bool {
+  start = @absolute.size - domain.absolute.size
+  domain.absolute == "."
+    or (@absolute.ends_with(domain.absolute) and (start == 0 or @absolute[start - 1] == '.'))
+}
+
+// Returns the name as it's written in the file of the zone `origin`.
+pub fn Name.relative_to(self, origin: Name) -> Str {
+  claim expanded(result, origin.absolute) == @absolute
+
+  if self == origin { return "@" }
+  if origin.absolute == "." or not @is_within(origin) { return @absolute }
+  @absolute[..@absolute.size - origin.absolute.size - 1]
+}
+
+// How a name server reads a name in a zone file (RFC 1035, section 5.1).
+spec fn expanded(written: [u8], origin: [u8]) -> [u8] {
+  if written == "@" { return origin }
+  if written.last() == '.' { return written }
+  if origin == "." { written + "." } else { written + "." + origin }
+}
