@@ -1,6 +1,6 @@
 // Domain names, and how a zone file shortens them.
 
-const max_label_size = 63
+pub const max_label_size = 63
 
 // DNS allows 255 bytes on the wire, which is one more than the text with its final dot.
 pub const max_name_size = 254
@@ -78,10 +78,14 @@ spec fn is_unambiguous(absolute: [u8]) -> Bool {
     and every i in 1..absolute.size { absolute[i - 1] != '.' or absolute[i] != '.' }
 }
 
+pub fn Name.is_root(self) -> Bool { @absolute == "." }
+
+pub fn Name.is_wildcard(self) -> Bool { @absolute.starts_with("*.") }
+
 // Returns whether this name is `domain` or lies beneath it.
 pub fn Name.is_within(self, domain: Name) -> Bool {
   start = @absolute.size - domain.absolute.size
-  domain.absolute == "."
+  domain.is_root()
     or (@absolute.ends_with(domain.absolute) and (start == 0 or @absolute[start - 1] == '.'))
 }
 
@@ -90,7 +94,7 @@ pub fn Name.relative_to(self, origin: Name) -> Str {
   claim expanded(result, origin.absolute) == @absolute
 
   if self == origin { return "@" }
-  if origin.absolute == "." or not @is_within(origin) { return @absolute }
+  if origin.is_root() or not @is_within(origin) { return @absolute }
   @absolute[..@absolute.size - origin.absolute.size - 1]
 }
 
@@ -99,4 +103,16 @@ spec fn expanded(written: [u8], origin: [u8]) -> [u8] {
   if written == "@" { return origin }
   if written.last() == '.' { return written }
   if origin == "." { written + "." } else { written + "." + origin }
+}
+
+// Returns bytes that sort in DNS's canonical order (RFC 4034, section 6.1), which compares names by
+// their labels from right to left. A zero follows each label, so that it sorts before a longer one.
+internal fn Name.sort_key(self) -> List<u8> {
+  var key = List<u8>()
+  for label in reverse @absolute.trim_suffix(".").split('.').list() {
+    key.extend(label)
+    key.push(0)
+  }
+
+  key
 }

@@ -1,0 +1,106 @@
+// DNS records, and the order in which a zone file lists them.
+
+import addr { Addr }
+import ./mailboxes { Mailbox }
+import ./names { Name }
+import ./strings
+
+// A time to live, or one of a zone's timers. RFC 2181 sets the limit.
+pub type Seconds = Int where 0 <= it <= 0x7fff_ffff
+
+pub type TextValue = Text where it.size <= strings.max_text_size
+
+// How secondary servers keep up with a zone, and how long a missing name is remembered.
+pub data Timers {
+  refresh: Seconds = 7200,
+  retry: Seconds = 900,
+  expire: Seconds = 1_209_600,
+  negative_ttl: Seconds = 300,
+}
+
+// The serial number is kept out of this, so that comparing two zones' records ignores it.
+pub data Soa { primary: Name, contact: Mailbox, timers: Timers }
+
+pub data Mx { preference: u16, server: Name }
+pub data Srv { priority: u16, weight: u16, port: u16, target: Name }
+
+// An `address` is an A or an AAAA record, according to its family.
+pub type Data =
+  | soa(Soa)
+  | ns(Name)
+  | address(Addr)
+  | cname(Name)
+  | mx(Mx)
+  | srv(Srv)
+  | txt(TextValue)
+  | ptr(Name)
+
+pub data Record { name: Name, ttl: Seconds, data: Data }
+
+// The types of record, in the order that a name's records are listed.
+pub table Kind | mnemonic: Str {
+  soa          | "SOA"
+  ns           | "NS"
+  a            | "A"
+  aaaa         | "AAAA"
+  cname        | "CNAME"
+  mx           | "MX"
+  srv          | "SRV"
+  txt          | "TXT"
+  ptr          | "PTR"
+}
+
+pub fn Data.kind(self) -> Kind {
+  match self {
+    :soa(_) => :soa
+    :ns(_) => :ns
+    :address(:v4(_)) => :a
+    :address(:v6(_, _)) => :aaaa
+    :cname(_) => :cname
+    :mx(_) => :mx
+    :srv(_) => :srv
+    :txt(_) => :txt
+    :ptr(_) => :ptr
+  }
+}
+
+// Returns the records in order and without repeats. Those that share a name and a type all get the
+// lowest of their TTLs, since DNS allows them only one (RFC 2181, section 5.2).
+pub fn tidy(records: [Record]) -> List<Record> {
+  var lowest_ttls = Map<(Name, Kind), Seconds>()
+  for record in records {
+    edit lowest = lowest_ttls.get_or_insert((record.name, record.data.kind()), record.ttl)
+    lowest = min(lowest, record.ttl)
+  }
+
+  var distinct = Set<Record>()
+  for record in records {
+    distinct.add(Record { ..record, ttl: lowest_ttls[(record.name, record.data.kind())] })
+  }
+
+  // Each key is made once, which a sort that compared records would do many times.
+  var keyed = distinct.map(record => (record.sort_key(), record))
+  keyed.sort_with((a, b) => a.0 < b.0)
+  keyed.map(pair => pair.1)
+}
+
+// No two records of a tidy zone have the same key, so its order never depends on the plan's.
+fn Record.sort_key(self) -> (List<u8>, Int, List<u8>) {
+  (@name.sort_key(), Int(@data.kind()), @data.sort_key())
+}
+
+fn Data.sort_key(self) -> List<u8> {
+  match self {
+    :soa(_) => []  // A zone has only one.
+    :ns(target) | :cname(target) | :ptr(target) => target.sort_key()
+    :address(address) => address.bytes()
+    :mx(mx) => concat([mx.preference.be_bytes(), mx.server.sort_key()])
+    :srv(srv) => concat([
+      srv.priority.be_bytes(),
+      srv.weight.be_bytes(),
+      srv.port.be_bytes(),
+      srv.target.sort_key(),
+    ])
+    :txt(value) => copy value.bytes
+  }
+}
