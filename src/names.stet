@@ -116,3 +116,49 @@ internal fn Name.sort_key(self) -> List<u8> {
 
   key
 }
+
+// A set of domains, such as zones, that finds those which a name is within. A search takes one
+// lookup for each of the name's labels, however many domains there are.
+pub type Domains { by_text: Map<Text, Name> }
+  claim every text, domain in @by_text { text == domain.absolute }
+
+pub fn Domains.new(domains: [Name]) -> Domains {
+  claim every name: Name { result.has(name) == domains.has(name) }
+
+  Domains { by_text: Map.of(domains, domain => (domain.absolute, domain)) }
+}
+
+pub fn Domains.has(self, name: Name) -> Bool { @by_text.has(name.absolute) }
+
+// Returns the longest domain that `name` is within, which may be the name itself.
+pub fn Domains.closest(self, name: Name) -> Name? {
+  claim if result is some(found) { @has(found) and name.is_within(found) }
+  claim every domain: Name {
+    if @has(domain) and name.is_within(domain) {
+      result is some(found) and found.absolute.size >= domain.absolute.size
+    }
+  }
+
+  if @has(name) { name } else { @closest_above(name) }
+}
+
+// The same, but never the name itself.
+pub fn Domains.closest_above(self, name: Name) -> Name? {
+  claim if result is some(found) { @has(found) and name.is_within(found) and found != name }
+  claim every domain: Name {
+    if @has(domain) and name.is_within(domain) and domain != name {
+      result is some(found) and found.absolute.size >= domain.absolute.size
+    }
+  }
+
+  if name.is_root() { return none }
+
+  text = name.absolute
+  for start in 1..text.size {
+    invariant every i in 1..start { text[i - 1] != '.' or not @by_text.has(text[i..]) }
+
+    if text[start - 1] == '.' and @by_text.get(text[start..]) is some(domain) { return domain }
+  }
+
+  @by_text.get(".")
+}

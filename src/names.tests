@@ -44,3 +44,18 @@ expect shorten("badexample.com", "example.com") == "badexample.com."
 expect shorten("com", "example.com") == "com."
 expect shorten(".", "example.com") == "."
 expect shorten("com", ".") == "com."
+
+test "the closest domain is the longest one that holds the name" {
+  domains = Domains(["example.com", "lab.example.com", "com"].map(text => Name(text)))
+  expect domains.closest(Name("a.b.lab.example.com")) == Name("lab.example.com")
+  expect domains.closest(Name("lab.example.com")) == Name("lab.example.com")
+  expect domains.closest_above(Name("lab.example.com")) == Name("example.com")
+  expect domains.closest(Name("slab.example.com")) == Name("example.com")
+  expect domains.closest(Name(each("example.net", "."))) is none
+}
+
+test "the root holds every name, and nothing is above it" {
+  domains = Domains([Name(".")])
+  expect domains.closest(Name(each(".", "com", "example.com"))) == Name(".")
+  expect domains.closest_above(Name(".")) is none
+}
