@@ -1,9 +1,63 @@
-// Writes DNS zone files from a plan of hosts, services and delegations.
+// Writes DNS zone files from a plan of hosts, services and delegations. Start with `build`.
 
 pub module
 
+import ./src/drafts
+import ./src/mailboxes
 import ./src/names
+import ./src/plan as plans
+import ./src/problems
+import ./src/records
+import ./src/serials
+import ./src/zone_files
 
+// What a caller describes.
+pub type Plan = plans.Plan
+pub type Zone = plans.Zone
+pub type Host = plans.Host
+pub type Alias = plans.Alias
+pub type MailServer = plans.MailServer
+pub type Service = plans.Service
+pub type TextEntry = plans.TextEntry
+
+// The values in a plan.
 pub type Name = names.Name
+pub type Mailbox = mailboxes.Mailbox
+pub type Seconds = records.Seconds
+pub type TextValue = records.TextValue
+pub type Timers = records.Timers
+
+// What a build returns.
+pub type ZoneFile = zone_files.ZoneFile
+pub type Snapshot = serials.Snapshot
+pub type Record = records.Record
+pub type Data = records.Data
+pub type Kind = records.Kind
+pub type Soa = records.Soa
+pub type Mx = records.Mx
+pub type Srv = records.Srv
+
+// Failures.
+pub type Problem = problems.Problem
 pub type BadName = names.BadName
 pub type Flaw = names.Flaw
+pub type BadMailbox = mailboxes.BadMailbox
+
+// Returns a file for each of the plan's zones, in the plan's order. `previous` has the last
+// snapshot of each zone that has ever been published, and any other zone starts at serial 1.
+pub fn build(plan: Plan, previous: [Snapshot]) -> List<ZoneFile> fails Problem {
+  last_published = by_origin(previous)
+  drafts.assign(plan).map(
+    (origin, draft) => ZoneFile(origin, records.tidy(draft.records), last_published.get(origin))
+  )
+}
+
+fn by_origin(snapshots: [Snapshot]) -> Map<Name, read Snapshot> fails Problem {
+  var found = Map<Name, read Snapshot>()
+  for snapshot in snapshots {
+    if found.has(snapshot.origin) { fail :duplicate_snapshot(snapshot.origin) }
+    found[snapshot.origin] = snapshot
+  }
+
+  found
+}

@@ -1,0 +1,47 @@
+// What a caller describes. Every name is a full name, and nothing says which zone it's in. A `ttl`
+// that's left out is that of the zone where the record is written.
+
+import addr { Addr }
+import ./mailboxes { Mailbox }
+import ./names { Name }
+import ./records { Seconds, TextValue, Timers }
+
+pub data Plan {
+  zones: List<Zone>,
+  hosts: List<Host> = [],
+  aliases: List<Alias> = [],
+  mail_servers: List<MailServer> = [],
+  services: List<Service> = [],
+  texts: List<TextEntry> = [],
+}
+
+// A zone to write a file for. Its primary server is the first of `servers`, unless it names
+// another.
+pub data Zone {
+  origin: Name,
+  servers: List<Name>,
+  contact: Mailbox,
+  primary: Name? = none,
+  ttl: Seconds = 3600,
+  timers: Timers = Timers {},
+}
+
+pub data Host { name: Name, addresses: List<Addr>, ttl: Seconds? = none }
+
+pub data Alias { name: Name, target: Name, ttl: Seconds? = none }
+
+// `server` takes the mail for `domain`. Senders try the lowest preference first.
+pub data MailServer { domain: Name, server: Name, preference: u16 = 10, ttl: Seconds? = none }
+
+// `name` has the service and the protocol in front, as in _sip._tcp.example.com (RFC 2782).
+pub data Service {
+  name: Name,
+  target: Name,
+  port: u16,
+  priority: u16 = 0,
+  weight: u16 = 0,
+  ttl: Seconds? = none,
+}
+
+// `value` is the whole text, with no quotes or escapes.
+pub data TextEntry { name: Name, value: TextValue, ttl: Seconds? = none }

@@ -1,0 +1,26 @@
+// Why a plan is refused.
+
+import ./names { Name }
+
+pub type Problem =
+  | duplicate_zone(Name)
+  | duplicate_snapshot(Name)
+  | wildcard_zone(Name)
+  | no_servers(Name)
+  | no_addresses(Name)
+  | outside_every_zone(Name)
+  | alias_conflict(Name)
+
+pub Problem is Shown {
+  fn text(self) -> Text {
+    match self {
+      :duplicate_zone(name) => "the zone {name} is in the plan twice"
+      :duplicate_snapshot(name) => "the zone {name} has two previous snapshots"
+      :wildcard_zone(name) => "{name} is a wildcard, so it can't be a zone"
+      :no_servers(name) => "{name} has no name servers"
+      :no_addresses(name) => "the host {name} has no addresses"
+      :outside_every_zone(name) => "{name} isn't in any of the plan's zones"
+      :alias_conflict(name) => "the alias {name} shares its name with another record"
+    }
+  }
+}

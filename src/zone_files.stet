@@ -1,0 +1,56 @@
+// A finished zone. Only this module can make one, so its claim holds for every file that's
+// returned.
+
+import ./names { Name }
+import ./problems { Problem }
+import ./records { Record }
+import ./serials { Snapshot }
+import ./writer
+
+// `is_changed` is true if the zone is new or its serial has advanced.
+pub type ZoneFile { pub readonly snapshot: Snapshot, pub readonly is_changed: Bool }
+  claim aliases_stand_alone(@snapshot.records)
+
+ZoneFile is Equal
+
+pub fn ZoneFile.new(origin: Name, take contents: List<Record>, previous: read Snapshot?) -> ZoneFile
+    fails Problem {
+  claim fails == not aliases_stand_alone(old contents)
+  claim if succeeds {
+    result.snapshot.origin == origin
+      and result.snapshot.records == old contents
+      and serials.is_right_serial(result.snapshot.serial, result.snapshot.records, previous)
+      and result.is_changed == (previous?.serial != result.snapshot.serial)
+  }
+
+  if find_alias_conflict(contents) is some(name) { fail :alias_conflict(name) }
+  serial = serials.choose_serial(contents, previous)
+  ZoneFile {
+    snapshot: Snapshot { origin, serial, records: contents },
+    is_changed: previous?.serial != serial,
+  }
+}
+
+pub fn ZoneFile.text(self) -> Text { writer.zone_text(@snapshot) }
+
+// Returns a name such as example.com.zone, which no other zone has and which never has a slash.
+pub fn ZoneFile.file_name(self) -> Text {
+  origin = @snapshot.origin
+  if origin.is_root() { "@.zone" } else { origin.absolute.replace("/", "+") + "zone" }
+}
+
+pub spec fn aliases_stand_alone(contents: [Record]) -> Bool {
+  every alias in contents {
+    every other in contents {
+      if alias.data is :cname(_) and other.name == alias.name { other == alias }
+    }
+  }
+}
+
+fn find_alias_conflict(contents: [Record]) -> Name? {
+  claim (result is none) == aliases_stand_alone(contents)
+
+  aliases =
+    Map.of(contents.filter(record => record.data is :cname(_)), alias => (alias.name, alias))
+  contents.first_where(record => aliases.get(record.name) is some(alias) and alias != record)?.name
+}

@@ -1,0 +1,88 @@
+import zonefile { Host, MailServer, Name, Plan, Service, TextEntry, Timers, Zone, build }
+import ./helpers { alias, host, lines, refusal, zone }
+
+fn sample() -> Plan {
+  Plan {
+    zones: [zone("example.com"), zone("example.org")],
+    hosts: [host("web.example.com", "192.0.2.1"), Host { ..host("example.org", "::1"), ttl: 60 }],
+    aliases: [alias("www.example.com", "web.example.com"), alias("*.example.org", "example.com")],
+    mail_servers: [MailServer { domain: Name("example.com"), server: Name("web.example.com") }],
+    services: [
+      Service { name: Name("_sip._tcp.example.com"), target: Name("example.org"), port: 5060 },
+    ],
+    texts: [TextEntry { name: Name("example.com"), value: "v=spf1 mx -all" }],
+  }
+}
+
+test "each record goes to its zone, in order" {
+  files = build(sample(), [])
+  expect files.map(lines) == [
+    [
+      "@ 3600 IN NS ns.example.net.",
+      "@ 3600 IN MX 10 web",
+      `@ 3600 IN TXT "v=spf1 mx -all"`,
+      "_sip._tcp 3600 IN SRV 0 0 5060 example.org.",
+      "web 3600 IN A 192.0.2.1",
+      "www 3600 IN CNAME web",
+    ],
+    ["@ 3600 IN NS ns.example.net.", "@ 60 IN AAAA ::1", "* 3600 IN CNAME example.com."],
+  ]
+}
+
+test "a zone's settings go in its SOA record" {
+  timers = Timers { refresh: 1, retry: 2, expire: 3, negative_ttl: 4 }
+  tuned = Zone { ..zone("example.com"), primary: Name("hidden.example.com"), ttl: 5, timers }
+  files = build(Plan { zones: [tuned] }, [])
+  expect files[0].text().lines()[1].words().list().join(" ")
+    == "@ 5 IN SOA hidden dns.example.net. 1 1 2 3 4"
+}
+
+test "only the zone that changed gets a new serial" {
+  var plan = sample()
+  first = build(plan, [])
+  plan.hosts.push(host("db.example.org", "192.0.2.2"))
+  second = build(plan, first.map(file => file.snapshot))
+  expect first.map(file => (file.snapshot.serial, file.is_changed)) == [(1, true), (1, true)]
+  expect second.map(file => (file.snapshot.serial, file.is_changed)) == [(1, false), (2, true)]
+  expect second[0].text() == first[0].text()
+}
+
+test "an alias can't share its name" {
+  var plan = sample()
+  name = each("example.com", "web.example.com", "www.example.com", "_sip._tcp.example.com")
+  plan.aliases.push(alias(name, "example.net"))
+  expect refusal(plan) == "the alias {name}. shares its name with another record"
+}
+
+test "an alias may be given twice" {
+  var plan = sample()
+  plan.aliases.extend(sample().aliases)
+  expect build(plan, []) == build(sample(), [])
+}
+
+test "a record that can't be published is refused" {
+  stray = host("badexample.com", "192.0.2.1")
+  expect refusal(Plan { ..sample(), hosts: [stray] })
+    == "badexample.com. isn't in any of the plan's zones"
+  empty = Host { name: Name("example.com"), addresses: [] }
+  expect refusal(Plan { ..sample(), hosts: [empty] }) == "the host example.com. has no addresses"
+}
+
+test "a zone that can't be served is refused" {
+  expect refusal(Plan { zones: [zone("a"), zone("A.")] }) == "the zone a. is in the plan twice"
+  expect refusal(Plan { zones: [zone("*.a")] }) == "*.a. is a wildcard, so it can't be a zone"
+  expect refusal(Plan { zones: [Zone { ..zone("a"), servers: [] }] }) == "a. has no name servers"
+}
+
+test "two snapshots of one zone are refused" {
+  snapshot = build(sample(), [])[0].snapshot
+  expect refusal(sample(), [snapshot, snapshot])
+    == "the zone example.com. has two previous snapshots"
+}
+
+test "a file's name has no slash" {
+  files = build(Plan { zones: [zone("example.com"), zone("0/26.2.0.192.in-addr.arpa")] }, [])
+  expect files.map(file => file.file_name())
+    == ["example.com.zone", "0+26.2.0.192.in-addr.arpa.zone"]
+  expect build(Plan { zones: [zone(".")] }, [])[0].file_name() == "@.zone"
+}

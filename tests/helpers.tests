@@ -1,0 +1,25 @@
+// Short ways to write a plan and to read a file.
+
+import addr { Addr }
+import zonefile { Alias, Host, Mailbox, Name, Plan, Snapshot, Zone, ZoneFile }
+
+pub fn address(text: Str) -> Addr { addr.parse(text) else panic("not an address") }
+
+pub fn zone(origin: Str, server: Str = "ns.example.net") -> Zone {
+  Zone { origin: Name(origin), servers: [Name(server)], contact: Mailbox("dns@example.net") }
+}
+
+pub fn host(name: Str, at: Str) -> Host { Host { name: Name(name), addresses: [address(at)] } }
+
+pub fn alias(name: Str, target: Str) -> Alias { Alias { name: Name(name), target: Name(target) } }
+
+// Returns the lines after $ORIGIN and the SOA record, with single spaces between their fields.
+pub fn lines(file: ZoneFile) -> List<Text> {
+  file.text().lines()[2..].map(line => line.words().list().join(" "))
+}
+
+// Returns the message with which a plan is refused.
+pub fn refusal(plan: Plan, previous: [Snapshot] = []) -> Text {
+  _ = zonefile.build(plan, previous) catch problem { return "{problem}" }
+  "it was accepted"
+}
