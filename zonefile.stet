@@ -2,6 +2,7 @@
 
 pub module
 
+import ./src/delegations
 import ./src/drafts
 import ./src/mailboxes
 import ./src/names
@@ -19,6 +20,7 @@ pub type Alias = plans.Alias
 pub type MailServer = plans.MailServer
 pub type Service = plans.Service
 pub type TextEntry = plans.TextEntry
+pub type Delegation = plans.Delegation
 
 // The values in a plan.
 pub type Name = names.Name
@@ -29,6 +31,7 @@ pub type Timers = records.Timers
 
 // What a build returns.
 pub type ZoneFile = zone_files.ZoneFile
+pub type Hidden = delegations.Hidden
 pub type Snapshot = serials.Snapshot
 pub type Record = records.Record
 pub type Data = records.Data
@@ -43,13 +46,19 @@ pub type BadName = names.BadName
 pub type Flaw = names.Flaw
 pub type BadMailbox = mailboxes.BadMailbox
 
-// Returns a file for each of the plan's zones, in the plan's order. `previous` has the last
-// snapshot of each zone that has ever been published, and any other zone starts at serial 1.
-pub fn build(plan: Plan, previous: [Snapshot]) -> List<ZoneFile> fails Problem {
+// Returns a file for each of the plan's zones, in the plan's order, and the records that were left
+// out because a delegation hides them. `previous` has the last snapshot of each zone that has ever
+// been published, and any other zone starts at serial 1.
+pub fn build(plan: Plan, previous: [Snapshot]) -> (List<ZoneFile>, List<Hidden>) fails Problem {
   last_published = by_origin(previous)
-  drafts.assign(plan).map(
-    (origin, draft) => ZoneFile(origin, records.tidy(draft.records), last_published.get(origin))
-  )
+  var files = List<ZoneFile>(), hidden = List<Hidden>()
+  for origin, draft in drafts.assign(plan) {
+    outcome = delegations.apply(origin, records.tidy(draft.records))
+    files.push(ZoneFile(origin, outcome.published, last_published.get(origin)))
+    hidden.append(outcome.hidden)
+  }
+
+  (files, hidden)
 }
 
 fn by_origin(snapshots: [Snapshot]) -> Map<Name, read Snapshot> fails Problem {

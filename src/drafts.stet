@@ -1,7 +1,7 @@
 // Turns a plan into records, and assigns each to its zone.
 
 import ./names { Domains, Name }
-import ./plan { Host, Plan, Service, Zone }
+import ./plan { Delegation, Host, Plan, Service, Zone }
 import ./problems { Problem }
 import ./records { Data, Mx, Record, Seconds, Soa, Srv }
 
@@ -25,6 +25,11 @@ pub fn assign(plan: Plan) -> Map<Name, Draft> fails Problem {
     drafts[origin].add(entry)
   }
 
+  for delegation in plan.delegations + derived_delegations(plan, origins) {
+    parent = origins.closest_above(delegation.name) else fail :no_parent_zone(delegation.name)
+    drafts[parent].add_servers(delegation.name, delegation.servers, delegation.ttl)
+  }
+
   drafts
 }
 
@@ -33,18 +38,39 @@ fn Draft.add(edit self, take entry: Entry) {
   @records.push(Record { name, ttl: ttl else @default_ttl, data })
 }
 
-fn start_draft(zone: Zone) -> Draft fails Problem {
-  if zone.origin.is_wildcard() { fail :wildcard_zone(zone.origin) }
-  first_server = zone.servers.first() else fail :no_servers(zone.origin)
-  soa = Soa { primary: zone.primary else first_server, contact: zone.contact, timers: zone.timers }
+fn Draft.add_servers(edit self, name: Name, servers: [Name], ttl: Seconds?) fails Problem {
+  if name.is_wildcard() { fail :wildcard_zone(name) }
+  if servers.is_empty() { fail :no_servers(name) }
+  for server in servers { @add(Entry { name, ttl, data: :ns(server) }) }
+}
 
+fn start_draft(zone: Zone) -> Draft fails Problem {
   var draft = Draft { default_ttl: zone.ttl, records: [] }
+  draft.add_servers(zone.origin, zone.servers, ttl: none)
+  primary = zone.primary else zone.servers[0]
+  soa = Soa { primary, contact: zone.contact, timers: zone.timers }
   draft.add(Entry { name: zone.origin, ttl: none, data: :soa(soa) })
-  for server in zone.servers {
-    draft.add(Entry { name: zone.origin, ttl: none, data: :ns(server) })
+  draft
+}
+
+// Returns a delegation for each zone that's beneath another, unless the plan already has one.
+fn derived_delegations(plan: Plan, origins: Domains) -> List<Delegation> fails Problem {
+  var delegated_to = Map<Name, Set<Name>>()
+  for delegation in plan.delegations {
+    delegated_to.get_or_insert(delegation.name, Set()).extend(delegation.servers)
   }
 
-  draft
+  var derived = List<Delegation>()
+  for zone in plan.zones {
+    if delegated_to.get(zone.origin) is some(servers) {
+      // Resolvers would be sent to servers that don't have the zone's records.
+      if servers != Set.of(zone.servers) { fail :mismatched_servers(zone.origin) }
+    } else if origins.closest_above(zone.origin) is not none {
+      derived.push(Delegation { name: zone.origin, servers: zone.servers })
+    }
+  }
+
+  derived
 }
 
 fn described_entries(plan: Plan) -> List<Entry> fails Problem {

@@ -13,6 +13,7 @@ pub data Plan {
   mail_servers: List<MailServer> = [],
   services: List<Service> = [],
   texts: List<TextEntry> = [],
+  delegations: List<Delegation> = [],
 }
 
 // A zone to write a file for. Its primary server is the first of `servers`, unless it names
@@ -45,3 +46,6 @@ pub data Service {
 
 // `value` is the whole text, with no quotes or escapes.
 pub data TextEntry { name: Name, value: TextValue, ttl: Seconds? = none }
+
+// Hands a subdomain to other name servers. A zone of the plan needs none, since it gets its own.
+pub data Delegation { name: Name, servers: List<Name>, ttl: Seconds? = none }

@@ -9,6 +9,8 @@ pub type Problem =
   | no_servers(Name)
   | no_addresses(Name)
   | outside_every_zone(Name)
+  | no_parent_zone(Name)
+  | mismatched_servers(Name)
   | alias_conflict(Name)
 
 pub Problem is Shown {
@@ -20,6 +22,8 @@ pub Problem is Shown {
       :no_servers(name) => "{name} has no name servers"
       :no_addresses(name) => "the host {name} has no addresses"
       :outside_every_zone(name) => "{name} isn't in any of the plan's zones"
+      :no_parent_zone(name) => "none of the plan's zones is above the delegation {name}"
+      :mismatched_servers(name) => "the zone {name} is delegated to servers other than its own"
       :alias_conflict(name) => "the alias {name} shares its name with another record"
     }
   }

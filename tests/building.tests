@@ -15,7 +15,7 @@ fn sample() -> Plan {
 }
 
 test "each record goes to its zone, in order" {
-  files = build(sample(), [])
+  (files, _) = build(sample(), [])
   expect files.map(lines) == [
     [
       "@ 3600 IN NS ns.example.net.",
@@ -32,16 +32,16 @@ test "each record goes to its zone, in order" {
 test "a zone's settings go in its SOA record" {
   timers = Timers { refresh: 1, retry: 2, expire: 3, negative_ttl: 4 }
   tuned = Zone { ..zone("example.com"), primary: Name("hidden.example.com"), ttl: 5, timers }
-  files = build(Plan { zones: [tuned] }, [])
+  (files, _) = build(Plan { zones: [tuned] }, [])
   expect files[0].text().lines()[1].words().list().join(" ")
     == "@ 5 IN SOA hidden dns.example.net. 1 1 2 3 4"
 }
 
 test "only the zone that changed gets a new serial" {
   var plan = sample()
-  first = build(plan, [])
+  (first, _) = build(plan, [])
   plan.hosts.push(host("db.example.org", "192.0.2.2"))
-  second = build(plan, first.map(file => file.snapshot))
+  (second, _) = build(plan, first.map(file => file.snapshot))
   expect first.map(file => (file.snapshot.serial, file.is_changed)) == [(1, true), (1, true)]
   expect second.map(file => (file.snapshot.serial, file.is_changed)) == [(1, false), (2, true)]
   expect second[0].text() == first[0].text()
@@ -75,14 +75,14 @@ test "a zone that can't be served is refused" {
 }
 
 test "two snapshots of one zone are refused" {
-  snapshot = build(sample(), [])[0].snapshot
+  snapshot = build(sample(), []).0[0].snapshot
   expect refusal(sample(), [snapshot, snapshot])
     == "the zone example.com. has two previous snapshots"
 }
 
 test "a file's name has no slash" {
-  files = build(Plan { zones: [zone("example.com"), zone("0/26.2.0.192.in-addr.arpa")] }, [])
+  (files, _) = build(Plan { zones: [zone("example.com"), zone("0/26.2.0.192.in-addr.arpa")] }, [])
   expect files.map(file => file.file_name())
     == ["example.com.zone", "0+26.2.0.192.in-addr.arpa.zone"]
-  expect build(Plan { zones: [zone(".")] }, [])[0].file_name() == "@.zone"
+  expect build(Plan { zones: [zone(".")] }, []).0[0].file_name() == "@.zone"
 }

@@ -1,7 +1,7 @@
 // Short ways to write a plan and to read a file.
 
 import addr { Addr }
-import zonefile { Alias, Host, Mailbox, Name, Plan, Snapshot, Zone, ZoneFile }
+import zonefile { Alias, Delegation, Host, Mailbox, Name, Plan, Snapshot, Zone, ZoneFile }
 
 pub fn address(text: Str) -> Addr { addr.parse(text) else panic("not an address") }
 
@@ -12,6 +12,10 @@ pub fn zone(origin: Str, server: Str = "ns.example.net") -> Zone {
 pub fn host(name: Str, at: Str) -> Host { Host { name: Name(name), addresses: [address(at)] } }
 
 pub fn alias(name: Str, target: Str) -> Alias { Alias { name: Name(name), target: Name(target) } }
+
+pub fn delegation(name: Str, server: Str) -> Delegation {
+  Delegation { name: Name(name), servers: [Name(server)] }
+}
 
 // Returns the lines after $ORIGIN and the SOA record, with single spaces between their fields.
 pub fn lines(file: ZoneFile) -> List<Text> {
