@@ -53,7 +53,7 @@ pub fn build(plan: Plan, previous: [Snapshot]) -> (List<ZoneFile>, List<Hidden>)
   last_published = by_origin(previous)
   var files = List<ZoneFile>(), hidden = List<Hidden>()
   for origin, draft in drafts.assign(plan) {
-    outcome = delegations.apply(origin, records.tidy(draft.records))
+    outcome = delegations.apply(origin, draft.records, draft.server_addresses)
     files.push(ZoneFile(origin, outcome.published, last_published.get(origin)))
     hidden.append(outcome.hidden)
   }

@@ -1,7 +1,9 @@
-// Decides which of a zone's records are published, and which are hidden beneath a delegation.
+// Decides which of a zone's records are hidden beneath a delegation, and adds the addresses that
+// its delegations depend on, which DNS calls glue.
 
 import ./names { Domains, Name }
-import ./records { Record }
+import ./problems { Problem }
+import ./records { Record, is_listed }
 
 // A record that was left out of `zone`, since questions about its name go to the servers of
 // `delegation`. It has no effect unless they publish it.
@@ -16,33 +18,86 @@ pub Hidden is Shown {
 
 pub data Outcome { published: List<Record>, hidden: List<Hidden> }
 
-pub fn apply(origin: Name, contents: [Record]) -> Outcome {
-  claim result.published == contents.filter(record => not is_covered(record, origin, contents))
-  claim result.hidden.map(report => report.record)
-    == contents.filter(record => is_covered(record, origin, contents))
+// `addresses` has what the plan knows of the zone's name servers, whichever zones they're in.
+pub fn apply(origin: Name, contents: [Record], addresses: [Record]) -> Outcome fails Problem {
+  // It fails just when a server that's named within the zone has no address.
+  claim fails == any record in contents {
+    needed_server(record, origin) is some(server)
+      and not is_covered(record, origin, contents)
+      and not addresses.any(address => address.name == server)
+  }
 
-  cuts = Domains(contents.filter(record => delegates(record, origin)).map(record => record.name))
-  var outcome = Outcome { published: [], hidden: [] }
-  for at, record in contents {
-    invariant outcome.published
-      == contents[..at].filter(done => not is_covered(done, origin, contents))
-    invariant outcome.hidden.map(report => report.record)
-      == contents[..at].filter(done => is_covered(done, origin, contents))
-
-    covering = covering_cut(record, cuts)
-    prove (covering is not none) == is_covered(record, origin, contents)
-    if covering is some(cut) {
-      outcome.hidden.push(Hidden { zone: origin, delegation: outermost(cut, cuts), record })
-    } else {
-      outcome.published.push(record)
+  // Nothing that a delegation covers is published, apart from glue, and nothing is made up.
+  claim if succeeds {
+    every record in result.published {
+      (is_listed(record, contents) and not is_covered(record, origin, contents))
+        or (is_listed(record, addresses) and is_needed(record.name, origin, contents))
     }
   }
 
-  outcome
+  // All of the glue is there.
+  claim if succeeds {
+    every address in addresses {
+      if is_needed(address.name, origin, contents) { is_listed(address, result.published) }
+    }
+  }
+
+  // Each record is published or reported, and only a covered one is reported.
+  claim if succeeds {
+    every record in contents {
+      is_listed(record, result.published)
+        or is_listed(record, result.hidden.map(report => report.record))
+    }
+  }
+
+  claim if succeeds {
+    every report in result.hidden { is_covered(report.record, origin, contents) }
+  }
+
+  cuts = Domains(contents.filter(record => delegates(record, origin)).map(record => record.name))
+  prove every record in contents {
+    (covering_cut(record, cuts) is not none) == is_covered(record, origin, contents)
+  }
+
+  visible = contents.filter(record => covering_cut(record, cuts) is none)
+  glue = find_glue(origin, visible, addresses)
+  is_glue = Set.of(glue)
+  hidden =
+    contents.filter(record => covering_cut(record, cuts) is not none and not is_glue.has(record))
+  Outcome {
+    published: records.tidy(visible + glue),
+    hidden: records.tidy(hidden)
+      .map(record => Hidden { zone: origin, delegation: outermost_cut(record.name, cuts), record }),
+  }
+}
+
+// A resolver can't look up a server's address in a zone that it needs that server to reach. So a
+// zone gives the address of every server that's named within it. That includes one beneath a
+// sibling delegation, since two delegations may each be served from inside the other (RFC 9471).
+fn find_glue(origin: Name, visible: [Record], addresses: [Record]) -> List<Record> fails Problem {
+  servers = visible.filter_map(record => needed_server(record, origin))
+  known = Set.of(addresses.map(address => address.name))
+  if servers.first_where(server => not known.has(server)) is some(server) {
+    fail :server_without_address(server)
+  }
+
+  needed = Set.of(servers)
+  addresses.filter(address => needed.has(address.name))
+}
+
+fn needed_server(record: Record, origin: Name) -> Name? {
+  if record.data is :ns(server) and server.is_within(origin) { server } else { none }
+}
+
+// Whether `server` is named within the zone, and by an NS record that's in effect.
+spec fn is_needed(server: Name, origin: Name, contents: [Record]) -> Bool {
+  server.is_within(origin) and any record in contents {
+    record.data is :ns(target) and target == server and not is_covered(record, origin, contents)
+  }
 }
 
 // A delegation covers everything at or beneath its name, apart from its own NS records.
-pub spec fn is_covered(record: Record, origin: Name, contents: [Record]) -> Bool {
+spec fn is_covered(record: Record, origin: Name, contents: [Record]) -> Bool {
   any cut in contents {
     cut.data is :ns(_)
       and cut.name != origin
@@ -60,8 +115,8 @@ fn covering_cut(record: Record, cuts: Domains) -> Name? {
 }
 
 // A delegation beneath another is hidden too, so only the outermost one has any effect.
-fn outermost(cut: Name, cuts: Domains) -> Name {
-  var found = cut
+fn outermost_cut(name: Name, cuts: Domains) -> Name {
+  var found = name
   while cuts.closest_above(found) is some(above) {
     decreases found.absolute.size
 

@@ -5,8 +5,13 @@ import ./plan { Delegation, Host, Plan, Service, Zone }
 import ./problems { Problem }
 import ./records { Data, Mx, Record, Seconds, Soa, Srv }
 
-// A zone's records, before they're checked and sorted.
-pub data Draft { default_ttl: Seconds, records: List<Record> }
+// A zone's records, before they're checked and sorted. `server_addresses` are those of the servers
+// that its NS records name, which it may need as glue.
+pub data Draft {
+  default_ttl: Seconds,
+  records: List<Record> = [],
+  server_addresses: List<Record> = [],
+}
 
 // A record that has no zone yet, and so may have no TTL.
 pub data Entry { name: Name, ttl: Seconds?, data: Data }
@@ -30,13 +35,17 @@ pub fn assign(plan: Plan) -> Map<Name, Draft> fails Problem {
     drafts[parent].add_servers(delegation.name, delegation.servers, delegation.ttl)
   }
 
+  hosts = plan.hosts.group_by(host => host.name)
+  for _, edit draft in drafts { draft.find_server_addresses(hosts) }
   drafts
 }
 
-fn Draft.add(edit self, take entry: Entry) {
-  Entry { name, ttl, data } = take entry
-  @records.push(Record { name, ttl: ttl else @default_ttl, data })
+fn Entry.to_record(take self, default_ttl: Seconds) -> Record {
+  Entry { name, ttl, data } = take self
+  Record { name, ttl: ttl else default_ttl, data }
 }
+
+fn Draft.add(edit self, take entry: Entry) { @records.push(entry.to_record(@default_ttl)) }
 
 fn Draft.add_servers(edit self, name: Name, servers: [Name], ttl: Seconds?) fails Problem {
   if name.is_wildcard() { fail :wildcard_zone(name) }
@@ -44,8 +53,17 @@ fn Draft.add_servers(edit self, name: Name, servers: [Name], ttl: Seconds?) fail
   for server in servers { @add(Entry { name, ttl, data: :ns(server) }) }
 }
 
+fn Draft.find_server_addresses(edit self, hosts: Map<Name, List<Host>>) fails Problem {
+  servers = @records.filter_map(record => if record.data is :ns(server) { server } else { none })
+  for server in Set.of(servers) {
+    for host in hosts.get(server) else continue {
+      for entry in address_entries(host) { @server_addresses.push(entry.to_record(@default_ttl)) }
+    }
+  }
+}
+
 fn start_draft(zone: Zone) -> Draft fails Problem {
-  var draft = Draft { default_ttl: zone.ttl, records: [] }
+  var draft = Draft { default_ttl: zone.ttl }
   draft.add_servers(zone.origin, zone.servers, ttl: none)
   primary = zone.primary else zone.servers[0]
   soa = Soa { primary, contact: zone.contact, timers: zone.timers }

@@ -11,6 +11,7 @@ pub type Problem =
   | outside_every_zone(Name)
   | no_parent_zone(Name)
   | mismatched_servers(Name)
+  | server_without_address(Name)
   | alias_conflict(Name)
 
 pub Problem is Shown {
@@ -24,6 +25,7 @@ pub Problem is Shown {
       :outside_every_zone(name) => "{name} isn't in any of the plan's zones"
       :no_parent_zone(name) => "none of the plan's zones is above the delegation {name}"
       :mismatched_servers(name) => "the zone {name} is delegated to servers other than its own"
+      :server_without_address(name) => "the name server {name} needs a host that gives its address"
       :alias_conflict(name) => "the alias {name} shares its name with another record"
     }
   }

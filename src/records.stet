@@ -67,6 +67,9 @@ pub fn Data.kind(self) -> Kind {
 // Returns the records in order and without repeats. Those that share a name and a type all get the
 // lowest of their TTLs, since DNS allows them only one (RFC 2181, section 5.2).
 pub fn tidy(records: [Record]) -> List<Record> {
+  claim every record in records { is_listed(record, result) }
+  claim every record in result { is_listed(record, records) }
+
   var lowest_ttls = Map<(Name, Kind), Seconds>()
   for record in records {
     edit lowest = lowest_ttls.get_or_insert((record.name, record.data.kind()), record.ttl)
@@ -82,6 +85,11 @@ pub fn tidy(records: [Record]) -> List<Record> {
   var keyed = distinct.map(record => (record.sort_key(), record))
   keyed.sort_with((a, b) => a.0 < b.0)
   keyed.map(pair => pair.1)
+}
+
+// Whether `records` has this record, with any TTL.
+pub spec fn is_listed(record: Record, records: [Record]) -> Bool {
+  any other in records { other.name == record.name and other.data == record.data }
 }
 
 // No two records of a tidy zone have the same key, so its order never depends on the plan's.

@@ -84,5 +84,6 @@ test "a file's name has no slash" {
   (files, _) = build(Plan { zones: [zone("example.com"), zone("0/26.2.0.192.in-addr.arpa")] }, [])
   expect files.map(file => file.file_name())
     == ["example.com.zone", "0+26.2.0.192.in-addr.arpa.zone"]
-  expect build(Plan { zones: [zone(".")] }, []).0[0].file_name() == "@.zone"
+  root = Plan { zones: [zone(".")], hosts: [host("ns.example.net", "192.0.2.1")] }
+  expect build(root, []).0[0].file_name() == "@.zone"
 }
