@@ -20,6 +20,7 @@ pub type Alias = plans.Alias
 pub type MailServer = plans.MailServer
 pub type Service = plans.Service
 pub type TextEntry = plans.TextEntry
+pub type Pointer = plans.Pointer
 pub type Delegation = plans.Delegation
 
 // The values in a plan.

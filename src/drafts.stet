@@ -30,6 +30,11 @@ pub fn assign(plan: Plan) -> Map<Name, Draft> fails Problem {
     drafts[origin].add(entry)
   }
 
+  // Few callers hold the reverse zone for every address that they use, so the rest get no pointer.
+  for entry in derived_pointers(plan) {
+    if origins.closest(entry.name) is some(origin) { drafts[origin].add(entry) }
+  }
+
   for delegation in plan.delegations + derived_delegations(plan, origins) {
     parent = origins.closest_above(delegation.name) else fail :no_parent_zone(delegation.name)
     drafts[parent].add_servers(delegation.name, delegation.servers, delegation.ttl)
@@ -57,7 +62,9 @@ fn Draft.find_server_addresses(edit self, hosts: Map<Name, List<Host>>) fails Pr
   servers = @records.filter_map(record => if record.data is :ns(server) { server } else { none })
   for server in Set.of(servers) {
     for host in hosts.get(server) else continue {
-      for entry in address_entries(host) { @server_addresses.push(entry.to_record(@default_ttl)) }
+      for entry in take address_entries(host) {
+        @server_addresses.push(entry.to_record(@default_ttl))
+      }
     }
   }
 }
@@ -111,7 +118,36 @@ fn described_entries(plan: Plan) -> List<Entry> fails Problem {
     entries.push(Entry { name: text.name, ttl: text.ttl, data: :txt(text.value) })
   }
 
+  for pointer in plan.pointers {
+    entries.push(Entry { name: pointer.name, ttl: pointer.ttl, data: :ptr(pointer.target) })
+  }
+
   entries
+}
+
+fn derived_pointers(plan: Plan) -> List<Entry> {
+  alias_targets = Map.of(plan.aliases, alias => (alias.name, alias.target))
+  overridden = Set.of(plan.pointers.map(pointer => pointer.name))
+  var entries = List<Entry>()
+  for host in plan.hosts {
+    if not host.has_reverse or host.name.is_wildcard() { continue }
+
+    for address in host.addresses {
+      name = follow_aliases(Name.reverse_of(address), alias_targets) else continue
+      if overridden.has(name) { continue }
+      entries.push(Entry { name, ttl: host.ttl, data: :ptr(host.name) })
+    }
+  }
+
+  entries
+}
+
+// In a classless delegation (RFC 2317) a reverse name is an alias, and its pointer belongs where
+// that leads. Returns none if the aliases go round in a circle.
+fn follow_aliases(take name: Name, alias_targets: Map<Name, Name>) -> Name? {
+  var found = name
+  for _ in 0..=alias_targets.size { found = alias_targets.get(found) else return found }
+  none
 }
 
 fn address_entries(host: Host) -> List<Entry> fails Problem {

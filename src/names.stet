@@ -1,5 +1,7 @@
 // Domain names, and how a zone file shortens them.
 
+import addr { Addr }
+
 pub const max_label_size = 63
 
 // DNS allows 255 bytes on the wire, which is one more than the text with its final dot.
@@ -44,6 +46,11 @@ pub fn Name.new(text: Str) -> Name fails BadName {
   absolute = text.trim_suffix(".").lower_ascii() + "."
   if find_flaw(absolute) is some(flaw) { fail BadName { text, flaw } }
   Name { absolute }
+}
+
+// Returns the name that a reverse lookup of `address` asks for, such as 1.2.0.192.in-addr.arpa.
+pub fn Name.reverse_of(address: Addr) -> Name {
+  Name(address.reverse_dns_name()) catch _ { panic("a reverse name is always valid") }
 }
 
 fn find_flaw(absolute: [u8]) -> Flaw? {

@@ -13,6 +13,7 @@ pub data Plan {
   mail_servers: List<MailServer> = [],
   services: List<Service> = [],
   texts: List<TextEntry> = [],
+  pointers: List<Pointer> = [],
   delegations: List<Delegation> = [],
 }
 
@@ -27,7 +28,8 @@ pub data Zone {
   timers: Timers = Timers {},
 }
 
-pub data Host { name: Name, addresses: List<Addr>, ttl: Seconds? = none }
+// With `has_reverse`, each address that's in a reverse zone of the plan points back to this name.
+pub data Host { name: Name, addresses: List<Addr>, ttl: Seconds? = none, has_reverse: Bool = true }
 
 pub data Alias { name: Name, target: Name, ttl: Seconds? = none }
 
@@ -46,6 +48,10 @@ pub data Service {
 
 // `value` is the whole text, with no quotes or escapes.
 pub data TextEntry { name: Name, value: TextValue, ttl: Seconds? = none }
+
+// A PTR record. It takes the place of any that would be derived for `name`, which for an address is
+// `Name.reverse_of(address)`.
+pub data Pointer { name: Name, target: Name, ttl: Seconds? = none }
 
 // Hands a subdomain to other name servers. A zone of the plan needs none, since it gets its own.
 pub data Delegation { name: Name, servers: List<Name>, ttl: Seconds? = none }
