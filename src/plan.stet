@@ -2,6 +2,7 @@
 // that's left out is that of the zone where the record is written.
 
 import addr { Addr }
+import json { Json }
 import ./mailboxes { Mailbox }
 import ./names { Name }
 import ./records { Seconds, TextValue, Timers }
@@ -16,6 +17,8 @@ pub data Plan {
   pointers: List<Pointer> = [],
   delegations: List<Delegation> = [],
 }
+
+Plan is Json
 
 // A zone to write a file for. Its primary server is the first of `servers`, unless it names
 // another.

@@ -1,10 +1,13 @@
 // What was published for a zone, and when its serial number advances.
 
+import json { Json }
 import ./names { Name }
 import ./records { Record }
 
 // All that a zone's file says. The next build needs it, to tell whether the zone has changed.
 pub data Snapshot { origin: Name, serial: u32, records: List<Record> }
+
+Snapshot is Json { is_saved = true }
 
 // Returns the serial number for a zone that's about to publish `contents`.
 pub fn choose_serial(contents: [Record], previous: read Snapshot?) -> u32 {
