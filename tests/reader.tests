@@ -1,0 +1,66 @@
+// Reads a zone file as a name server would, from RFC 1035 and with none of the package's code.
+
+// A record with every name in full. `value` has no serial, and a TXT record's strings are joined.
+pub data Line { name: Text, ttl: Int, kind: Text, value: Text }
+
+pub data Loaded { origin: Text, serial: Int, lines: List<Line> }
+
+pub fn load(text: Str) -> Loaded {
+  rows = text.lines()
+  origin = rows[0].strip_prefix("$ORIGIN ") else panic("no origin")
+  Loaded {
+    origin,
+    serial: rows[1].words().list()[6].to_int() else panic("no serial"),
+    lines: rows[1..].map(row => read_line(row, origin)),
+  }
+}
+
+fn read_line(row: Str, origin: Str) -> Line {
+  [name, ttl, "IN", kind, rest] = row.words_n(5) else panic("not a record")
+  var fields: List<Text> = rest.words().map(field => copy field)
+  match kind {
+    "TXT" => fields = [read_strings(rest).flatten().into_text() else panic("not UTF-8")]
+    "SOA" => fields = [expand(fields[0], origin), expand(fields[1], origin)] + fields[3..]
+    "A" | "AAAA" => {}
+    else => fields[fields.size - 1] = expand(fields[fields.size - 1], origin)
+  }
+
+  Line {
+    name: expand(name, origin),
+    ttl: ttl.to_int() else panic("no TTL"),
+    kind,
+    value: fields.join(" "),
+  }
+}
+
+fn expand(name: Str, origin: Str) -> Text {
+  if name == "@" { origin } else if name.ends_with(".") { name } else { "{name}.{origin}" }
+}
+
+fn read_strings(text: [u8]) -> List<List<u8>> {
+  var strings = List<List<u8>>(), at = 0
+  while at < text.size {
+    expect text[at] == '"'
+    at += 1
+    var string = List<u8>()
+    while text[at] != '"' {
+      expect text[at] is ' '..='~'
+      if text[at] != '\\' {
+        string.push(text[at])
+        at += 1
+      } else if text[at + 1].is_digit() {
+        string.push(u8(text[at + 1..at + 4].to_int() else panic("a bad escape")))
+        at += 4
+      } else {
+        string.push(text[at + 1])
+        at += 2
+      }
+    }
+
+    expect string.size <= 255 and text.get(at + 1) is none | some(' ')
+    strings.push(string)
+    at += 2
+  }
+
+  strings
+}
