@@ -1,0 +1,48 @@
+import sim
+import system { FakeDisk }
+import tasks
+import zonefile { Mailbox, Name, TextEntry, Zone }
+
+with Fs, Disk, FileInfo, FileControl = FakeDisk.new()
+
+fn plan_saying(value: Str) -> Plan {
+  origin = Name("example.com")
+  Plan {
+    zones: [
+      Zone { origin, servers: [Name("ns.example.net")], contact: Mailbox("dns@example.net") },
+    ],
+    texts: [TextEntry { name: origin, value }],
+  }
+}
+
+fn served_serial() -> Int? {
+  text = io.read_text("zones/example.com.zone") catch io.Error { reason: :missing, .. } {
+    return none
+  }
+
+  text.lines()[1].words().list()[6].to_int()
+}
+
+test "the serial carries over from one run to the next" {
+  publish(plan_saying("a"), "zones")
+  publish(plan_saying("a"), "zones")
+  expect served_serial() == 1
+  publish(Plan { zones: [] }, "zones")
+  publish(plan_saying("b"), "zones")
+  expect served_serial() == 2
+}
+
+test "runs at the same time each get a serial of their own" {
+  _ = tasks.map(["a", "b", "c"], value => publish(plan_saying(value), "zones"))
+  expect served_serial() == 3
+}
+
+test "a serial that may have been served is never used for other contents" {
+  simulate(() => sim.with_crashes(() => {
+    publish(plan_saying("a"), "zones") catch _ {}
+  }))
+
+  served = served_serial() else return
+  publish(plan_saying("b"), "zones")
+  expect served_serial() == served + 1
+}
