@@ -2,6 +2,8 @@
 
 pub module
 
+must only panic explicitly
+
 import ./src/delegations
 import ./src/drafts
 import ./src/mailboxes
@@ -51,6 +53,15 @@ pub type BadMailbox = mailboxes.BadMailbox
 // out because a delegation hides them. `previous` has the last snapshot of each zone that has ever
 // been published, and any other zone starts at serial 1.
 pub fn build(plan: Plan, previous: [Snapshot]) -> (List<ZoneFile>, List<Hidden>) fails Problem {
+  claim if succeeds {
+    result.0.size == plan.zones.size
+      and every at, zone in plan.zones { result.0[at].snapshot.origin == zone.origin }
+  }
+
+  claim if succeeds {
+    every file in result.0 { follows(file, previous) }
+  }
+
   last_published = by_origin(previous)
   var files = List<ZoneFile>(), hidden = List<Hidden>()
   for origin, draft in drafts.assign(plan) {
@@ -62,7 +73,21 @@ pub fn build(plan: Plan, previous: [Snapshot]) -> (List<ZoneFile>, List<Hidden>)
   (files, hidden)
 }
 
+// Whether the file's serial and `is_changed` are right for what was last published for its zone.
+spec fn follows(file: ZoneFile, previous: [Snapshot]) -> Bool {
+  now = file.snapshot
+  last = previous.first_where(snapshot => snapshot.origin == now.origin)
+  serials.is_right_serial(now.serial, now.records, last)
+    and file.is_changed == (last?.serial != now.serial)
+}
+
 fn by_origin(snapshots: [Snapshot]) -> Map<Name, read Snapshot> fails Problem {
+  claim if succeeds {
+    every origin: Name {
+      result.get(origin) == snapshots.first_where(snapshot => snapshot.origin == origin)
+    }
+  }
+
   var found = Map<Name, read Snapshot>()
   for snapshot in snapshots {
     if found.has(snapshot.origin) { fail :duplicate_snapshot(snapshot.origin) }

@@ -22,7 +22,8 @@ pub data Outcome { published: List<Record>, hidden: List<Hidden> }
 pub fn apply(origin: Name, contents: [Record], addresses: [Record]) -> Outcome fails Problem {
   // It fails just when a server that's named within the zone has no address.
   claim fails == any record in contents {
-    needed_server(record, origin) is some(server)
+    record.data is :ns(server)
+      and server.is_within(origin)
       and not is_covered(record, origin, contents)
       and not addresses.any(address => address.name == server)
   }

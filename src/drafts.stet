@@ -18,30 +18,47 @@ pub data Entry { name: Name, ttl: Seconds?, data: Data }
 
 // Returns a draft for each zone, by its origin.
 pub fn assign(plan: Plan) -> Map<Name, Draft> fails Problem {
+  spec planned = plan.zones.map(zone => zone.origin)
+
+  claim if succeeds { result.keys() == planned }
+
   var drafts = Map<Name, Draft>()
-  for zone in plan.zones {
+  for at, zone in plan.zones {
+    invariant drafts.keys() == planned[..at]
+
     if drafts.has(zone.origin) { fail :duplicate_zone(zone.origin) }
     drafts[zone.origin] = start_draft(zone)
   }
 
   origins = Domains(drafts.keys())
   for entry in described_entries(plan) {
+    invariant drafts.keys() == planned
+
     origin = origins.closest(entry.name) else fail :outside_every_zone(entry.name)
     drafts[origin].add(entry)
   }
 
   // Few callers hold the reverse zone for every address that they use, so the rest get no pointer.
   for entry in derived_pointers(plan) {
+    invariant drafts.keys() == planned
+
     if origins.closest(entry.name) is some(origin) { drafts[origin].add(entry) }
   }
 
   for delegation in plan.delegations + derived_delegations(plan, origins) {
+    invariant drafts.keys() == planned
+
     parent = origins.closest_above(delegation.name) else fail :no_parent_zone(delegation.name)
     drafts[parent].add_servers(delegation.name, delegation.servers, delegation.ttl)
   }
 
   hosts = plan.hosts.group_by(host => host.name)
-  for _, edit draft in drafts { draft.find_server_addresses(hosts) }
+  for zone in plan.zones {
+    invariant drafts.keys() == planned
+
+    drafts[zone.origin].find_server_addresses(hosts)
+  }
+
   drafts
 }
 

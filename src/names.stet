@@ -91,6 +91,14 @@ pub fn Name.is_wildcard(self) -> Bool { @absolute.starts_with("*.") }
 
 // Returns whether this name is `domain` or lies beneath it.
 pub fn Name.is_within(self, domain: Name) -> Bool {
+  // The dots in front make it a match of whole labels.
+  spec dotted = "." + @absolute
+  spec suffix = "." + domain.absolute
+
+  claim result
+    == (domain.absolute == "."
+      or (suffix.size <= dotted.size and dotted[dotted.size - suffix.size..] == suffix))
+
   start = @absolute.size - domain.absolute.size
   domain.is_root()
     or (@absolute.ends_with(domain.absolute) and (start == 0 or @absolute[start - 1] == '.'))
