@@ -5,6 +5,9 @@
   are still built, without that record, and it's returned beside them.
 - **Should a derived record be reported when it's hidden?** It is, like any other, since whoever runs
   the delegated zone would have to publish it.
+- **Is a zone's server without an address an error?** It is if the server is named within the zone
+  that has the NS record, even beneath a sibling delegation. Some such plans would resolve anyway, but
+  two delegations that are served from inside each other wouldn't.
 
 ## Rules that must always hold
 1. An alias never shares its name with another record, or with a second alias.
@@ -14,3 +17,24 @@
 4. Every shortened name expands to the full name that I meant.
 5. A zone's serial number advances exactly when its published contents change.
 6. A text value reads back as I gave it, however long it is and whatever it holds.
+
+## Other rules
+- Names are ASCII, ignore case, and may leave off the final dot. A label has letters, digits, `-`, `_`
+  and `/`, or is a leading `*`. An international name has to be given in its `xn--` form.
+- A plan is refused at its first problem, and then no zone is built.
+- A described record that's in none of the plan's zones is refused. An address with no reverse zone in
+  the plan just gets no pointer.
+- A record with no TTL takes that of the zone where it's written, and so do glue and pointers if their
+  host has none. Records of one name and type all get the lowest of their TTLs. Repeats are dropped.
+- Records are sorted in DNS's canonical order of names (so `10` is before `2`), then by type with SOA
+  first, and then by value. The contact, and every name in the root zone, is written in full.
+- An address that several hosts share points to all of them, apart from wildcards and those with
+  `has_reverse: false`. A hidden host still gets its pointer.
+- If a reverse name is an alias, its pointer goes where the alias leads (RFC 2317).
+- A record at a delegation's own name is hidden, even an alias. A hidden record can't cause an alias
+  conflict or advance a serial, and glue isn't reported as hidden.
+- A delegation of one of the plan's own zones has to name the same servers as that zone.
+- The targets of aliases, mail servers, services and pointers aren't checked.
+- A serial advances by 1, and goes from 4294967295 to 1. A change of TTL, timers, contact or primary
+  server counts. The primary is the first of a zone's servers unless it's given.
+- A snapshot of a zone that isn't in the plan is ignored.

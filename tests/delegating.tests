@@ -72,6 +72,18 @@ test "a zone beneath someone else's is built, and its delegation is reported" {
   expect hidden.map(report => report.record.name) == [Name("ours.lab.example.com")]
 }
 
+test "an alias at a delegation's own name is reported, and left out" {
+  plan = Plan {
+    zones: [zone("example.com")],
+    aliases: [alias("lab.example.com", "example.net")],
+    delegations: [delegation("lab.example.com", "a.net")],
+  }
+
+  (files, hidden) = build(plan, [])
+  expect lines(files[0])[1..] == ["lab 3600 IN NS a.net."]
+  expect hidden.map(report => report.record.data.kind()) == [:cname]
+}
+
 test "a hidden record isn't a change" {
   var plan = Plan {
     zones: [zone("example.com")],
