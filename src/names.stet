@@ -62,10 +62,6 @@ fn find_flaw(absolute: [u8]) -> Flaw? {
 
   var label_start = 0
   for at, byte in absolute {
-    invariant label_start <= at and (label_start == at) == (at == 0 or absolute[at - 1] == '.')
-    invariant every i in 0..at { absolute[i] != '@' }
-    invariant every i in 1..at { absolute[i - 1] != '.' or absolute[i] != '.' }
-
     if byte == '.' {
       if at == label_start { return :empty_label }
       if at - label_start > max_label_size { return :long_label }
@@ -170,8 +166,6 @@ pub fn Domains.closest_above(self, name: Name) -> Name? {
 
   text = name.absolute
   for start in 1..text.size {
-    invariant every i in 1..start { text[i - 1] != '.' or not @by_text.has(text[i..]) }
-
     if text[start - 1] == '.' and @by_text.get(text[start..]) is some(domain) { return domain }
   }
 

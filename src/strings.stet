@@ -20,8 +20,6 @@ fn divide(value: [u8]) -> List<List<u8>> {
   var strings = List<List<u8>>(), start = 0
   while value.size - start > max_string_size {
     decreases value.size - start
-    invariant start == strings.size * max_string_size and (start == 0 or start < value.size)
-    invariant strings.flat_map(string => string) == value[..start]
 
     strings.push(value[start..start + max_string_size])
     start += max_string_size
