@@ -77,8 +77,8 @@ then edit the plan, to see which serials move.
 - `build` returns one file for each zone. Its serial stays the same if it has the same records as its
   previous snapshot, in any order, and otherwise becomes one that secondary servers see as newer.
 - Each record that was assigned to a zone is kept or reported. Only those beneath a delegation are
-  reported, and none of those is kept unless it's glue. Each server that's named within the zone gets
-  all the addresses that were found for it, and the plan is refused if there are none.
+  reported, and none of those is kept unless it's glue. If a published NS record names a server within
+  the zone, all the addresses that were found for it are kept, and the plan is refused if there are none.
 - A text value is divided into strings of at most 255 bytes that join up to the same value.
 - No index, sum or lookup in the package's own code can go out of range.
 
