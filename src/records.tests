@@ -6,6 +6,14 @@ fn mail(preference: u16, server: Str) -> Record {
   Record { name: Name("x"), ttl: 60, data: :mx(Mx { preference, server: Name(server) }) }
 }
 
+fn service(priority: u16, weight: u16, port: u16, target: Str) -> Record {
+  Record {
+    name: Name("x"),
+    ttl: 60,
+    data: :srv(Srv { priority, weight, port, target: Name(target) }),
+  }
+}
+
 expect tidy([]) == []
 
 test "a name comes just before the names beneath it" {
@@ -25,6 +33,20 @@ test "a name's records are sorted by type, and then by value" {
     mail(10, "b"),
     mail(256, "a"),
   ]
+  expect tidy(ordered.reversed()) == ordered
+}
+
+test "services are sorted by priority, weight, port and target, in that order" {
+  var ordered = List<Record>()
+  numbers: List<u16> = [1, 256]
+  for priority in numbers {
+    for weight in numbers {
+      for port in numbers {
+        for target in ["z.a", "a.z"] { ordered.push(service(priority, weight, port, target)) }
+      }
+    }
+  }
+
   expect tidy(ordered.reversed()) == ordered
 }
 

@@ -1,4 +1,6 @@
-import zonefile { Host, MailServer, Name, Plan, Service, TextEntry, Timers, Zone, build }
+import zonefile {
+  Alias, Host, MailServer, Name, Plan, Pointer, Seconds, Service, TextEntry, Timers, Zone, build,
+}
 import ./helpers { alias, host, lines, refusal, zone }
 
 fn sample() -> Plan {
@@ -26,6 +28,31 @@ test "each record goes to its zone, in order" {
       "www 3600 IN CNAME web",
     ],
     ["@ 3600 IN NS ns.example.net.", "@ 60 IN AAAA ::1", "* 3600 IN CNAME example.com."],
+  ]
+}
+
+test "each type of record has the TTL that it's given, or else its zone's" {
+  ttl: Seconds? = each(none, 0, 60, 0x7fff_ffff)
+  target = Name("net")
+  plan = Plan {
+    zones: [Zone { ..zone("x"), ttl: 900 }],
+    hosts: [Host { ..host("a.x", "192.0.2.1"), ttl }],
+    aliases: [Alias { name: Name("b.x"), target, ttl }],
+    mail_servers: [MailServer { domain: Name("c.x"), server: target, preference: 5, ttl }],
+    services: [Service { name: Name("d.x"), target, priority: 1, weight: 2, port: 3, ttl }],
+    texts: [TextEntry { name: Name("e.x"), value: "hello", ttl }],
+    pointers: [Pointer { name: Name("f.x"), target, ttl }],
+  }
+
+  written = ttl else 900
+  expect lines(build(plan, []).0[0]) == [
+    "@ 900 IN NS ns.example.net.",
+    "a {written} IN A 192.0.2.1",
+    "b {written} IN CNAME net.",
+    "c {written} IN MX 5 net.",
+    "d {written} IN SRV 1 2 3 net.",
+    "e {written} IN TXT \"hello\"",
+    "f {written} IN PTR net.",
   ]
 }
 

@@ -68,6 +68,25 @@ test "a pointer follows the alias of a classless delegation" {
   expect lines(build(plan, []).0[2])[1..] == ["1 3600 IN PTR a.example.com."]
 }
 
+test "a pointer follows a chain of aliases to its end" {
+  length = each(1, 2, 3, 40)
+  var plan = plan_with([host("a.example.com", "192.0.2.1")])
+  plan.aliases = [alias("1.{reverse_origin}", "hop1.example.com")]
+  for n in 1..length {
+    plan.aliases.push(alias("hop{n}.example.com", "hop{n + 1}.example.com"))
+  }
+
+  expect lines(build(plan, []).0[1]).filter(line => line.contains("PTR"))
+    == ["hop{length} 3600 IN PTR a"]
+}
+
+test "a pointer that's given at the end of an alias replaces the derived ones" {
+  var plan = plan_with([host("a.example.com", "192.0.2.1")])
+  plan.aliases = [alias("1.{reverse_origin}", "end.{reverse_origin}")]
+  plan.pointers = [Pointer { name: Name("end.{reverse_origin}"), target: Name("mail.net") }]
+  expect reverse_lines(plan) == ["1 3600 IN CNAME end", "end 3600 IN PTR mail.net."]
+}
+
 test "aliases that lead back to the reverse name get no pointer" {
   var plan = plan_with([host("a.example.com", "192.0.2.1")])
   plan.aliases = [
