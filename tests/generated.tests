@@ -1,0 +1,80 @@
+// Compares whole builds with the model. The files are read back from their text.
+
+import json
+import random
+import zonefile { Name, Plan, Snapshot, build }
+import ./model { line_of, model }
+import ./plans { Item, Items, plan_of }
+import ./reader
+
+// Returns whether the plan was accepted.
+fn compare_with_model(plan: Plan) -> Bool {
+  expected = model(plan)
+  (files, hidden) = build(plan, []) catch zonefile.Problem(problem) {
+    expect expected.problems.has(problem)
+    return false
+  }
+
+  expect expected.problems == []
+  loaded = files.map(file => reader.load(file.text()))
+  expect loaded.map(zone => (zone.origin, zone.lines)) == expected.files
+  expect hidden == expected.hidden
+
+  // The proofs are about snapshots, so a file has to say just what its snapshot does.
+  expect loaded.map(zone => zone.lines) == files.map(file => file.snapshot.records.map(line_of))
+  true
+}
+
+test "a plan is built or refused as the model says" (items: Items) {
+  var kept = List<Item>()
+  for item in items {
+    if compare_with_model(plan_of(kept + [item])) { kept.push(item) }
+  }
+}
+
+fn is_acceptable(items: [Item]) -> Bool { model(plan_of(items)).problems.is_empty() }
+
+// Most long lists would be refused, so this keeps just the items that leave a plan acceptable.
+fn acceptable(items: [Item]) -> List<Item> {
+  var kept = List<Item>()
+  for item in items {
+    if is_acceptable(kept + [item]) { kept.push(item) }
+  }
+
+  kept
+}
+
+fn texts_by_origin(items: [Item]) -> Map<Name, Text> {
+  Map.of(build(plan_of(items), []).0, file => (file.snapshot.origin, file.text()))
+}
+
+test "the plan's order doesn't show in the files" (items: Items, seed: u32) {
+  kept = acceptable(items)
+  var shuffled = copy kept, rng = random.new(seed)
+  rng.shuffle(edit shuffled)
+  expect texts_by_origin(shuffled) == texts_by_origin(kept)
+}
+
+test "a serial advances exactly when the rest of its file changes" (steps: Items) {
+  var items = List<Item>(), saved = Map<Name, Text>(), served = Map<Name, Text>()
+  for step in steps {
+    // A step adds its item, or takes it away if it's already there.
+    next = if items.has(step) { items.filter(item => item != step) } else { items + [step] }
+    if not is_acceptable(next) { continue }
+    items = next
+
+    previous = saved.values().map(text => json.decode_saved<Snapshot>(text))
+    for file in build(plan_of(items), previous).0 {
+      origin = file.snapshot.origin
+      if served.get(origin) is some(text) {
+        before = reader.load(text)
+        after = reader.load(file.text())
+        expect file.is_changed == (after.lines != before.lines)
+        expect if file.is_changed { after.serial == before.serial + 1 } else { file.text() == text }
+      }
+
+      saved[origin] = json.encode(file.snapshot)
+      served[origin] = file.text()
+    }
+  }
+}
