@@ -8,6 +8,8 @@
 - **Is a zone's server without an address an error?** It is if the server is named within the zone
   that has the NS record, even beneath a sibling delegation. Some such plans would resolve anyway, but
   two delegations that are served from inside each other wouldn't.
+- **Should a hidden host or alias affect pointers?** It does, since whoever runs the delegated zone is
+  expected to publish it. So it can change another zone, and advance that zone's serial.
 
 ## Rules that must always hold
 1. An alias never shares its name with another record, or with a second alias.
@@ -30,9 +32,12 @@
   first, and then by value. The contact, and every name in the root zone, is written in full.
 - An address that several hosts share points to all of them, apart from wildcards and those with
   `has_reverse: false`. A hidden host still gets its pointer.
-- If a reverse name is an alias, its pointer goes where the alias leads (RFC 2317).
+- If a reverse name is an alias, even a hidden one, its pointer goes where the chain of aliases ends
+  (RFC 2317). The chain stops at a name whose hidden aliases disagree, and the pointer is reported as
+  hidden there. A chain that goes round in a circle or ends outside the plan's zones gets no pointer.
 - A record at a delegation's own name is hidden, even an alias. A hidden record can't cause an alias
-  conflict or advance a serial, and glue isn't reported as hidden.
+  conflict, and can advance a serial only through a pointer that's derived from it. Glue isn't reported
+  as hidden.
 - A delegation of one of the plan's own zones has to name the same servers as that zone.
 - The targets of aliases, mail servers, services and pointers aren't checked.
 - A serial advances by 1, and goes from 4294967295 to 1. A change of TTL, timers, contact or primary

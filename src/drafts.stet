@@ -1,7 +1,7 @@
 // Turns a plan into records, and assigns each to its zone.
 
 import ./names { Domains, Name }
-import ./plan { Delegation, Host, Plan, Service, Zone }
+import ./plan { Alias, Delegation, Host, Plan, Service, Zone }
 import ./problems { Problem }
 import ./records { Data, Mx, Record, Seconds, Soa, Srv }
 
@@ -143,7 +143,7 @@ fn described_entries(plan: Plan) -> List<Entry> fails Problem {
 }
 
 fn derived_pointers(plan: Plan) -> List<Entry> {
-  alias_targets = Map.of(plan.aliases, alias => (alias.name, alias.target))
+  alias_targets = agreed_targets(plan.aliases)
   overridden = Set.of(plan.pointers.map(pointer => pointer.name))
   var entries = List<Entry>()
   for host in plan.hosts {
@@ -157,6 +157,17 @@ fn derived_pointers(plan: Plan) -> List<Entry> {
   }
 
   entries
+}
+
+// Leaves out a name whose aliases disagree, since following one would make the files depend on the
+// plan's order. Such a plan is refused unless they're hidden, and then the pointer is reported too.
+fn agreed_targets(aliases: [Alias]) -> Map<Name, Name> {
+  var targets = Map.of(aliases, alias => (alias.name, alias.target))
+  for alias in aliases {
+    if targets.get(alias.name) != alias.target { _ = targets.swap_remove(alias.name) }
+  }
+
+  targets
 }
 
 // In a classless delegation (RFC 2317) a reverse name is an alias, and its pointer belongs where

@@ -87,6 +87,22 @@ test "a pointer that's given at the end of an alias replaces the derived ones" {
   expect reverse_lines(plan) == ["1 3600 IN CNAME end", "end 3600 IN PTR mail.net."]
 }
 
+test "hidden aliases lead a pointer only if they agree, whatever their order" {
+  var plan = Plan {
+    zones: [zone("example.com"), zone("in-addr.arpa")],
+    hosts: [host("a.example.com", "192.0.2.1")],
+    aliases: [alias("1.{reverse_origin}", "p.example.com")],
+    delegations: [delegation(reverse_origin, "a.net")],
+  }
+
+  expect lines(build(plan, []).0[0])[1..] == ["a 3600 IN A 192.0.2.1", "p 3600 IN PTR a"]
+
+  plan.aliases.insert(each(0, 1), alias("1.{reverse_origin}", "q.example.com"))
+  (files, hidden) = build(plan, [])
+  expect lines(files[0])[1..] == ["a 3600 IN A 192.0.2.1"]
+  expect hidden.map(report => report.record.data.kind()) == [:cname, :cname, :ptr]
+}
+
 test "aliases that lead back to the reverse name get no pointer" {
   var plan = plan_with([host("a.example.com", "192.0.2.1")])
   plan.aliases = [
