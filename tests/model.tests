@@ -66,16 +66,35 @@ fn own_servers(zone: Zone) -> List<Wish> {
 }
 
 fn derived_pointers(plan: Plan) -> List<Wish> {
-  plan.hosts.flat_map(host => host.addresses.map(at => Wish {
-    name: reverse_name(at),
-    data: :ptr(host.name),
-    ttl: host.ttl,
-  }))
+  var wishes = List<Wish>()
+  for host in plan.hosts.filter(host => host.has_reverse and not is_wildcard(host.name)) {
+    for at in host.addresses {
+      name = end_of_chain([reverse_name(at)], plan) else continue
+      if plan.pointers.any(given => given.name == name) { continue }
+      wishes.push(Wish { name, data: :ptr(host.name), ttl: host.ttl })
+    }
+  }
+
+  wishes
 }
 
 fn reverse_name(at: Addr) -> Name {
-  Name(at.bytes().reversed().map(byte => "{byte}.").join("") + "in-addr.arpa")
+  bytes = at.bytes().reversed()
+  if at is :v4(_) {
+    return Name(bytes.map(byte => "{byte}.").join("") + "in-addr.arpa")
+  }
+
+  Name(bytes.map(byte => "{(byte % 16).hex(1)}.{(byte / 16).hex(1)}.").join("") + "ip6.arpa")
 }
+
+fn end_of_chain(chain: [Name], plan: Plan) -> Name? {
+  name = try chain.last()
+  targets = Set.of(plan.aliases.filter(it => it.name == name).map(it => it.target))
+  [target] = targets.keys() else return name
+  if chain.has(target) { none } else { end_of_chain(chain + [target], plan) }
+}
+
+fn is_wildcard(name: Name) -> Bool { labels(name).last() == "*" }
 
 // The problems that show before any record is in its zone.
 fn faults(plan: Plan) -> List<Problem> {
@@ -89,17 +108,35 @@ fn faults(plan: Plan) -> List<Problem> {
     }
   }
 
+  served = plan.zones.map(it => (it.origin, it.servers))
+    + plan.delegations.map(it => (it.name, it.servers))
+  for (name, servers) in served {
+    if is_wildcard(name) { found.push(:wildcard_zone(name)) }
+    if servers.is_empty() { found.push(:no_servers(name)) }
+  }
+
+  for host in plan.hosts {
+    if host.addresses.is_empty() { found.push(:no_addresses(host.name)) }
+  }
+
+  for it in plan.delegations {
+    if home_of(Wish { name: it.name, data: :ns(it.name) }, plan) is none {
+      found.push(:no_parent_zone(it.name))
+    }
+  }
+
   for wish in described(plan) {
-    if home_of(wish, plan) is not none { continue }
-    found.push(
-      if wish.data is :ns(_) { :no_parent_zone(wish.name) } else { :outside_every_zone(wish.name) }
-    )
+    if wish.data is not :ns(_) and home_of(wish, plan) is none {
+      found.push(:outside_every_zone(wish.name))
+    }
   }
 
   found
 }
 
-fn is_at_or_below(name: Name, domain: Name) -> Bool { ".{name}".ends_with(".{domain}") }
+fn is_at_or_below(name: Name, domain: Name) -> Bool {
+  domain.absolute == "." or ".{name}".ends_with(".{domain}")
+}
 
 fn home_of(wish: Wish, plan: Plan) -> Name? {
   plan.zones

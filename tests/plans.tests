@@ -1,58 +1,145 @@
 // Makes plans from generated items. They have so few names that those often overlap.
 
-import zonefile { Delegation, Host, MailServer, Name, Plan, Service, TextEntry, Zone }
-import ./helpers { address, alias, zone }
+import addr { Addr }
+import zonefile {
+  Alias, Delegation, Host, MailServer, Name, Plan, Pointer, Service, TextEntry, Timers, Zone,
+}
+import ./helpers { address, host, zone }
 
-const reverse_origin = "2.0.192.in-addr.arpa."
-
+// Every plan has the zones x, 0.192.in-addr.arpa and ip6.arpa.
 pub table Place | text: Str {
-  top           | "x."
-  a             | "a.x."
-  b             | "b.x."
-  lookalike     | "ba.x."
-  in_a          | "b.a.x."
-  in_b          | "a.b.x."
-  deep          | "x.b.a.x."
+  top           | "x"
+  a             | "a.x"
+  b             | "b.x"
+  lookalike     | "a-b.x"
+  suffix        | "ba.x"
+  in_a          | "b.a.x"
+  in_b          | "a.b.x"
+  deep          | "x.b.a.x"
+  wildcard      | "*.a.x"
+  subnet        | "2.0.192.in-addr.arpa"
+  nine          | "9.2.0.192.in-addr.arpa"
+  ten           | "10.2.0.192.in-addr.arpa"
+  classless     | "0/26.2.0.192.in-addr.arpa"
+  in_classless  | "9.0/26.2.0.192.in-addr.arpa"
+  outside       | "y"
+  root          | "."
 }
 
-pub type Octet = Int where 1 <= it <= 3
-pub type Ttl = Int where 1 <= it <= 3
+// Only the root zone can hold the pointer of the last one.
+pub table At | text: Str {
+  nine       | "192.0.2.9"
+  ten        | "192.0.2.10"
+  six        | "2001:db8::1f"
+  mapped     | "::ffff:192.0.2.9"
+  foreign    | "198.51.100.1"
+}
 
-// A server of none is one outside the plan.
+// The first two are outside every zone but the root.
+pub type Server = first | second | at(Place)
+
+// Sorting these as text, or by their low bytes, would put them in another order.
+pub table Number | value: u16 {
+  low            | 9
+  middle         | 10
+  high           | 256
+}
+
+pub type Ttl = Int where 0 <= it <= 3
+pub type Few<T> = List<T> where it.size <= 2
+
 pub type Item =
-  | child_zone(Place, server: Place?)
-  | delegate(Place, server: Place?, ttl: Ttl?)
-  | host(Place, Octet, ttl: Ttl?)
-  | alias(Place, target: Place)
-  | mail(Place, server: Place)
-  | service(Place, target: Place)
-  | text(Place, Octet)
+  | child_zone(Place, servers: Few<Server>, primary: Server?, ttl: Ttl)
+  | root_zone
+  | delegate(Place, servers: Few<Server>, ttl: Ttl?)
+  | host(Place, addresses: Few<At>, ttl: Ttl?, has_reverse: Bool)
+  | alias(Place, target: Place, ttl: Ttl?)
+  | reverse_aliases(At, chain: Few<Place>, ttl: Ttl?)
+  | pointer(Place, target: Place, ttl: Ttl?)
+  | reverse_pointer(At, target: Place, ttl: Ttl?)
+  | mail(Place, servers: Few<(Number, Place)>, ttl: Ttl?)
+  | service(Place, targets: Few<(Number, Number, Number, Place)>, ttl: Ttl?)
+  | text(Place, Number, ttl: Ttl?)
 
 pub type Items = List<Item> where it.size <= 24
 
-fn server_text(server: Place?) -> Str { server?.text else "ns.example.net." }
+fn Place.full_name(self) -> Name { Name(@text) }
+
+fn At.address(self) -> Addr { address(@text) }
+
+fn Server.full_name(self) -> Name {
+  match self {
+    :first => Name("ns.example.net")
+    :second => Name("ns.example.com")
+    :at(place) => place.full_name()
+  }
+}
+
+fn names_of(servers: [Server]) -> List<Name> { servers.map(server => server.full_name()) }
 
 pub fn plan_of(items: [Item]) -> Plan {
-  var plan = Plan { zones: [zone("x"), zone(reverse_origin)] }
-  for item in items {
-    match item {
-      :child_zone(at, server) =>
-        plan.zones.push(Zone { ..zone(at.text, server_text(server)), ttl: 2 })
-      :delegate(at, server, ttl) => plan.delegations.push(Delegation {
-        name: Name(at.text),
-        servers: [Name(server_text(server))],
+  var plan = Plan { zones: [zone("x"), zone("0.192.in-addr.arpa"), zone("ip6.arpa")] }
+  for item in items { add(edit plan, item) }
+  plan
+}
+
+fn add(edit plan: Plan, item: Item) {
+  match item {
+    :child_zone(at, servers, primary, ttl) => plan.zones.push(Zone {
+      ..zone(at.text),
+      servers: names_of(servers),
+      primary: primary?.full_name(),
+      ttl,
+      timers: Timers { retry: ttl },
+    })
+    // The root zone needs the address of every server.
+    :root_zone => {
+      plan.zones.push(Zone { ..zone("."), servers: names_of([:second, :first]) })
+      plan.hosts.extend([host("ns.example.net", "203.0.113.1"), host("ns.example.com", "::1")])
+    }
+    :delegate(at, servers, ttl) =>
+      plan.delegations.push(Delegation { name: at.full_name(), servers: names_of(servers), ttl })
+    :host(at, addresses, ttl, has_reverse) => plan.hosts.push(Host {
+      name: at.full_name(),
+      addresses: addresses.map(each_one => each_one.address()),
+      ttl,
+      has_reverse,
+    })
+    :alias(at, target, ttl) =>
+      plan.aliases.push(Alias { name: at.full_name(), target: target.full_name(), ttl })
+    :reverse_aliases(at, chain, ttl) => {
+      var name = Name.reverse_of(at.address())
+      for link in chain {
+        plan.aliases.push(Alias { name, target: link.full_name(), ttl })
+        name = link.full_name()
+      }
+    }
+    :pointer(at, target, ttl) =>
+      plan.pointers.push(Pointer { name: at.full_name(), target: target.full_name(), ttl })
+    :reverse_pointer(at, target, ttl) => plan.pointers.push(Pointer {
+      name: Name.reverse_of(at.address()),
+      target: target.full_name(),
+      ttl,
+    })
+    :mail(at, servers, ttl) => for (preference, server) in servers {
+      plan.mail_servers.push(MailServer {
+        domain: at.full_name(),
+        server: server.full_name(),
+        preference: preference.value,
         ttl,
       })
-      :host(at, octet, ttl) =>
-        plan.hosts.push(Host { name: Name(at.text), addresses: [address("192.0.2.{octet}")], ttl })
-      :alias(at, target) => plan.aliases.push(alias(at.text, target.text))
-      :mail(at, server) =>
-        plan.mail_servers.push(MailServer { domain: Name(at.text), server: Name(server.text) })
-      :service(at, target) =>
-        plan.services.push(Service { name: Name(at.text), target: Name(target.text), port: 80 })
-      :text(at, octet) => plan.texts.push(TextEntry { name: Name(at.text), value: "v={octet}" })
     }
+    :service(at, targets, ttl) => for (priority, weight, port, target) in targets {
+      plan.services.push(Service {
+        name: at.full_name(),
+        target: target.full_name(),
+        priority: priority.value,
+        weight: weight.value,
+        port: port.value,
+        ttl,
+      })
+    }
+    :text(at, number, ttl) =>
+      plan.texts.push(TextEntry { name: at.full_name(), value: "v={number.value}; \"é\"", ttl })
   }
-
-  plan
 }
