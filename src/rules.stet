@@ -1,0 +1,87 @@
+// The terms in which `build`'s claims are stated. They speak only of the plan and of what's
+// returned, and leave TTLs out. None of this is compiled.
+
+import ./names { Name }
+import ./plan { Plan, Zone }
+import ./records { Data, Record }
+
+// Whether the caller asked for this record in so many words.
+pub spec fn describes(plan: Plan, name: Name, data: Data) -> Bool {
+  match data {
+    :soa(_) => false
+    :ns(server) => any it in plan.delegations { it.name == name and it.servers.has(server) }
+    :address(address) => any it in plan.hosts { it.name == name and it.addresses.has(address) }
+    :cname(target) => any it in plan.aliases { it.name == name and it.target == target }
+    :mx(mx) => any it in plan.mail_servers {
+      it.domain == name and it.preference == mx.preference and it.server == mx.server
+    }
+    :srv(srv) => any it in plan.services {
+      it.name == name
+        and it.target == srv.target
+        and it.port == srv.port
+        and it.priority == srv.priority
+        and it.weight == srv.weight
+    }
+    :txt(value) => any it in plan.texts { it.name == name and it.value == value }
+    :ptr(target) => any it in plan.pointers { it.name == name and it.target == target }
+  }
+}
+
+// Whether this is the zone's SOA record, or one of its own NS records.
+pub spec fn is_own(zone: Zone, name: Name, data: Data) -> Bool {
+  name == zone.origin and match data {
+    :ns(server) => zone.servers.has(server)
+    :soa(soa) => soa.primary == (zone.primary else zone.servers.first())
+      and soa.contact == zone.contact
+      and soa.timers == zone.timers
+    else => false
+  }
+}
+
+// Whether this record hands one of the plan's zones to one of its servers.
+pub spec fn delegates_zone(plan: Plan, name: Name, data: Data) -> Bool {
+  data is :ns(server)
+    and any zone in plan.zones { zone.origin == name and zone.servers.has(server) }
+}
+
+// Whether a record is on the far side of a zone's boundary. The NS records that make a boundary are
+// on its near side.
+pub spec fn encloses(boundary: Name, name: Name, data: Data) -> Bool {
+  name.is_within(boundary) and not (data is :ns(_) and name == boundary)
+}
+
+// Whether no zone is closer to the record than `origin`.
+pub spec fn is_home(origin: Name, zones: [Zone], name: Name, data: Data) -> Bool {
+  encloses(origin, name, data) and every zone in zones {
+    if encloses(zone.origin, name, data) { zone.origin.absolute.size <= origin.absolute.size }
+  }
+}
+
+// Whether the zone has to publish or report this record.
+pub spec fn belongs_in(zone: Zone, plan: Plan, name: Name, data: Data) -> Bool {
+  is_own(zone, name, data)
+    or ((describes(plan, name, data) or delegates_zone(plan, name, data))
+      and is_home(zone.origin, plan.zones, name, data))
+}
+
+// Whether this could be a derived pointer. It doesn't say which name one should have.
+pub spec fn points_to_host(plan: Plan, data: Data) -> Bool {
+  data is :ptr(target) and any host in plan.hosts { host.name == target and host.has_reverse }
+}
+
+// Whether the zone may publish or report this record, other than as glue.
+pub spec fn may_be_in(zone: Zone, plan: Plan, name: Name, data: Data) -> Bool {
+  belongs_in(zone, plan, name, data)
+    or (points_to_host(plan, data) and is_home(zone.origin, plan.zones, name, data))
+}
+
+pub spec fn has_home(zones: [Zone], name: Name, data: Data) -> Bool {
+  any zone in zones { is_home(zone.origin, zones, name, data) }
+}
+
+// Whether each record that the plan describes belongs in one of its zones.
+pub spec fn has_homes(plan: Plan) -> Bool {
+  every record: Record {
+    if describes(plan, record.name, record.data) { has_home(plan.zones, record.name, record.data) }
+  }
+}
