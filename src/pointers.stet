@@ -1,0 +1,44 @@
+// Derives the PTR records that lead from addresses back to their hosts.
+
+import ./entries { Entry }
+import ./names { Name }
+import ./plan { Alias, Plan }
+import ./rules
+
+pub fn derived_pointers(plan: Plan) -> List<Entry> {
+  claim every entry in result { rules.points_to_host(plan, entry.data) }
+
+  alias_targets = agreed_targets(plan.aliases)
+  overridden = Set.of(plan.pointers.map(pointer => pointer.name))
+  var entries = List<Entry>()
+  for host in plan.hosts {
+    if not host.has_reverse or host.name.is_wildcard() { continue }
+
+    for address in host.addresses {
+      name = follow_aliases(Name.reverse_of(address), alias_targets) else continue
+      if overridden.has(name) { continue }
+      entries.push(Entry { name, ttl: host.ttl, data: :ptr(host.name) })
+    }
+  }
+
+  entries
+}
+
+// Leaves out a name whose aliases disagree, since following one would make the files depend on the
+// plan's order. Such a plan is refused unless they're hidden, and then the pointer is reported too.
+fn agreed_targets(aliases: [Alias]) -> Map<Name, Name> {
+  var targets = Map.of(aliases, alias => (alias.name, alias.target))
+  for alias in aliases {
+    if targets.get(alias.name) != alias.target { _ = targets.swap_remove(alias.name) }
+  }
+
+  targets
+}
+
+// In a classless delegation (RFC 2317) a reverse name is an alias, and its pointer belongs where
+// that leads. Returns none if the aliases go round in a circle.
+fn follow_aliases(take name: Name, alias_targets: Map<Name, Name>) -> Name? {
+  var found = name
+  for _ in 0..=alias_targets.size { found = alias_targets.get(found) else return found }
+  none
+}
