@@ -11,6 +11,7 @@ import ./src/names
 import ./src/plan as plans
 import ./src/problems
 import ./src/records
+import ./src/rules
 import ./src/serials
 import ./src/zone_files
 
@@ -62,9 +63,41 @@ pub fn build(plan: Plan, previous: [Snapshot]) -> (List<ZoneFile>, List<Hidden>)
     every file in result.0 { follows(file, previous) }
   }
 
+  // No record is lost silently. It's in its closest zone's file, or it's reported.
+  claim if succeeds { rules.has_homes(plan) }
+  claim if succeeds {
+    every at, zone in plan.zones {
+      rules.loses_nothing(zone, plan, result.0[at].snapshot.records, result.1)
+    }
+  }
+
+  // A record is reported only if it's beneath a delegation that its zone's file has.
+  claim if succeeds {
+    every report in result.1 {
+      any at, zone in plan.zones {
+        rules.is_true_report(report, zone, plan, result.0[at].snapshot.records)
+      }
+    }
+  }
+
   last_published = by_origin(previous)
+  assigned = drafts.assign(plan)
   var files = List<ZoneFile>(), hidden = List<Hidden>()
-  for origin, draft in drafts.assign(plan) {
+  for done, zone in plan.zones {
+    invariant files.size == done
+    invariant every at in 0..done { files[at].snapshot.origin == plan.zones[at].origin }
+    invariant every at in 0..done {
+      rules.loses_nothing(plan.zones[at], plan, files[at].snapshot.records, hidden)
+    }
+
+    invariant every report in hidden {
+      any at in 0..done {
+        rules.is_true_report(report, plan.zones[at], plan, files[at].snapshot.records)
+      }
+    }
+
+    origin = zone.origin
+    draft = assigned[origin]
     outcome = delegations.apply(origin, draft.records, draft.server_addresses)
     files.push(ZoneFile(origin, outcome.published, last_published.get(origin)))
     hidden.append(outcome.hidden)

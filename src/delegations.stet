@@ -4,6 +4,7 @@
 import ./names { Domains, Name }
 import ./problems { Problem }
 import ./records { Record, is_listed }
+import ./rules
 
 // A record that was left out of `zone`, since questions about its name go to the servers of
 // `delegation`. It has no effect unless they publish it.
@@ -46,13 +47,20 @@ pub fn apply(origin: Name, contents: [Record], addresses: [Record]) -> Outcome f
   // Each record is published or reported, and only a covered one is reported.
   claim if succeeds {
     every record in contents {
-      is_listed(record, result.published)
-        or is_listed(record, result.hidden.map(report => report.record))
+      is_listed(record, result.published) or rules.is_reported(record, origin, result.hidden)
     }
   }
 
   claim if succeeds {
     every report in result.hidden { is_covered(report.record, origin, contents) }
+  }
+
+  claim if succeeds {
+    every report in result.hidden {
+      report.zone == origin
+        and is_listed(report.record, contents)
+        and rules.is_delegated_away(report, result.published)
+    }
   }
 
   cuts = Domains(contents.filter(record => delegates(record, origin)).map(record => record.name))
@@ -61,14 +69,61 @@ pub fn apply(origin: Name, contents: [Record], addresses: [Record]) -> Outcome f
   }
 
   visible = contents.filter(record => covering_cut(record, cuts) is none)
+  prove every record: Record {
+    visible.has(record) == (contents.has(record) and not is_covered(record, origin, contents))
+  }
+
+  prove every server: Name {
+    (server.is_within(origin) and rules.names_server(visible, server))
+      == is_needed(server, origin, contents)
+  }
+
   glue = find_glue(origin, visible, addresses)
   is_glue = Set.of(glue)
-  hidden =
+  left_out =
     contents.filter(record => covering_cut(record, cuts) is not none and not is_glue.has(record))
-  Outcome {
-    published: records.tidy(visible + glue),
-    hidden: records.tidy(hidden)
-      .map(record => Hidden { zone: origin, delegation: outermost_cut(record.name, cuts), record }),
+  published = records.tidy(visible + glue)
+  prove every record in contents {
+    if not is_covered(record, origin, contents) { is_listed(record, published) }
+  }
+
+  prove every cut: Name {
+    if is_outermost(cut, cuts) {
+      cut != origin and any record in published { record.data is :ns(_) and record.name == cut }
+    }
+  }
+
+  reported = records.tidy(left_out)
+  prove every record in reported {
+    is_listed(record, contents)
+      and is_covered(record, origin, contents)
+      and covering_cut(record, cuts) is not none
+  }
+
+  Outcome { published, hidden: report_all(origin, reported, cuts) }
+}
+
+fn report_all(origin: Name, left_out: [Record], cuts: Domains) -> List<Hidden> {
+  claim every record in left_out { rules.is_reported(record, origin, result) }
+  claim every report in result {
+    report.zone == origin
+      and left_out.has(report.record)
+      and if covering_cut(report.record, cuts) is not none {
+        is_outermost(report.delegation, cuts)
+          and rules.encloses(report.delegation, report.record.name, report.record.data)
+      }
+  }
+
+  left_out.map(record => Hidden {
+    zone: origin,
+    delegation: outermost_cut(record.name, cuts),
+    record,
+  })
+}
+
+spec fn is_outermost(cut: Name, cuts: Domains) -> Bool {
+  cuts.has(cut) and every other: Name {
+    if cuts.has(other) and cut.is_within(other) { other == cut }
   }
 }
 
@@ -76,6 +131,26 @@ pub fn apply(origin: Name, contents: [Record], addresses: [Record]) -> Outcome f
 // zone gives the address of every server that's named within it. That includes one beneath a
 // sibling delegation, since two delegations may each be served from inside the other (RFC 9471).
 fn find_glue(origin: Name, visible: [Record], addresses: [Record]) -> List<Record> fails Problem {
+  claim fails == any record in visible {
+    record.data is :ns(server)
+      and server.is_within(origin)
+      and not addresses.any(address => address.name == server)
+  }
+
+  claim if succeeds {
+    every glue in result {
+      addresses.has(glue) and glue.name.is_within(origin) and rules.names_server(visible, glue.name)
+    }
+  }
+
+  claim if succeeds {
+    every address in addresses {
+      if address.name.is_within(origin) and rules.names_server(visible, address.name) {
+        result.has(address)
+      }
+    }
+  }
+
   servers = visible.filter_map(record => needed_server(record, origin))
   known = Set.of(addresses.map(address => address.name))
   if servers.first_where(server => not known.has(server)) is some(server) {
@@ -117,8 +192,14 @@ fn covering_cut(record: Record, cuts: Domains) -> Name? {
 
 // A delegation beneath another is hidden too, so only the outermost one has any effect.
 fn outermost_cut(name: Name, cuts: Domains) -> Name {
+  claim name.is_within(result) and (result == name or cuts.has(result))
+  claim every cut: Name {
+    if cuts.has(cut) and result.is_within(cut) { cut == result }
+  }
+
   var found = name
   while cuts.closest_above(found) is some(above) {
+    invariant name.is_within(found) and (found == name or cuts.has(found))
     decreases found.absolute.size
 
     found = above

@@ -1,9 +1,10 @@
 // The terms in which `build`'s claims are stated. They speak only of the plan and of what's
 // returned, and leave TTLs out. None of this is compiled.
 
+import ./delegations { Hidden }
 import ./names { Name }
 import ./plan { Plan, Zone }
-import ./records { Data, Record }
+import ./records { Data, Record, is_listed }
 
 // Whether the caller asked for this record in so many words.
 pub spec fn describes(plan: Plan, name: Name, data: Data) -> Bool {
@@ -84,4 +85,39 @@ pub spec fn has_homes(plan: Plan) -> Bool {
   every record: Record {
     if describes(plan, record.name, record.data) { has_home(plan.zones, record.name, record.data) }
   }
+}
+
+// Whether all that belongs in the zone is either published or reported.
+pub spec fn loses_nothing(zone: Zone, plan: Plan, published: [Record], hidden: [Hidden]) -> Bool {
+  every record: Record {
+    if belongs_in(zone, plan, record.name, record.data) {
+      is_listed(record, published) or is_reported(record, zone.origin, hidden)
+    }
+  }
+}
+
+pub spec fn is_reported(record: Record, origin: Name, hidden: [Hidden]) -> Bool {
+  any report in hidden {
+    report.zone == origin
+      and report.record.name == record.name
+      and report.record.data == record.data
+  }
+}
+
+// Whether the report's record is beneath the delegation that it names, and that's published.
+pub spec fn is_delegated_away(report: Hidden, published: [Record]) -> Bool {
+  report.delegation != report.zone
+    and encloses(report.delegation, report.record.name, report.record.data)
+    and any record in published { record.data is :ns(_) and record.name == report.delegation }
+}
+
+// Whether the report is about a record of this zone that a delegation really hides.
+pub spec fn is_true_report(report: Hidden, zone: Zone, plan: Plan, published: [Record]) -> Bool {
+  report.zone == zone.origin
+    and may_be_in(zone, plan, report.record.name, report.record.data)
+    and is_delegated_away(report, published)
+}
+
+pub spec fn names_server(contents: [Record], server: Name) -> Bool {
+  any record in contents { record.data is :ns(target) and target == server }
 }
