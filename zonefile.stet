@@ -80,6 +80,14 @@ pub fn build(plan: Plan, previous: [Snapshot]) -> (List<ZoneFile>, List<Hidden>)
     }
   }
 
+  // A zone has the addresses that its NS records depend on, and nothing else beneath a delegation.
+  claim if succeeds {
+    every at, zone in plan.zones {
+      rules.has_all_glue(zone.origin, plan, result.0[at].snapshot.records)
+        and rules.has_nothing_else(zone, plan, result.0[at].snapshot.records)
+    }
+  }
+
   last_published = by_origin(previous)
   assigned = drafts.assign(plan)
   var files = List<ZoneFile>(), hidden = List<Hidden>()
@@ -88,6 +96,11 @@ pub fn build(plan: Plan, previous: [Snapshot]) -> (List<ZoneFile>, List<Hidden>)
     invariant every at in 0..done { files[at].snapshot.origin == plan.zones[at].origin }
     invariant every at in 0..done {
       rules.loses_nothing(plan.zones[at], plan, files[at].snapshot.records, hidden)
+    }
+
+    invariant every at in 0..done {
+      rules.has_all_glue(plan.zones[at].origin, plan, files[at].snapshot.records)
+        and rules.has_nothing_else(plan.zones[at], plan, files[at].snapshot.records)
     }
 
     invariant every report in hidden {

@@ -4,7 +4,7 @@
 import ./names { Domains, Name }
 import ./problems { Problem }
 import ./records { Record, is_listed }
-import ./rules
+import ./rules { is_covered }
 
 // A record that was left out of `zone`, since questions about its name go to the servers of
 // `delegation`. It has no effect unless they publish it.
@@ -34,6 +34,12 @@ pub fn apply(origin: Name, contents: [Record], addresses: [Record]) -> Outcome f
     every record in result.published {
       (is_listed(record, contents) and not is_covered(record, origin, contents))
         or (is_listed(record, addresses) and is_needed(record.name, origin, contents))
+    }
+  }
+
+  claim if succeeds {
+    every record in contents {
+      if not is_covered(record, origin, contents) { is_listed(record, result.published) }
     }
   }
 
@@ -169,16 +175,6 @@ fn needed_server(record: Record, origin: Name) -> Name? {
 spec fn is_needed(server: Name, origin: Name, contents: [Record]) -> Bool {
   server.is_within(origin) and any record in contents {
     record.data is :ns(target) and target == server and not is_covered(record, origin, contents)
-  }
-}
-
-// A delegation covers everything at or beneath its name, apart from its own NS records.
-spec fn is_covered(record: Record, origin: Name, contents: [Record]) -> Bool {
-  any cut in contents {
-    cut.data is :ns(_)
-      and cut.name != origin
-      and record.name.is_within(cut.name)
-      and not (record.data is :ns(_) and record.name == cut.name)
   }
 }
 

@@ -27,6 +27,10 @@ pub fn assign(plan: Plan) -> Map<Name, Draft> fails Problem {
     every zone in plan.zones { is_draft_of(zone, plan, result[zone.origin].records) }
   }
 
+  claim if succeeds {
+    every zone in plan.zones { has_server_addresses(result[zone.origin], plan) }
+  }
+
   claim if succeeds { rules.has_homes(plan) }
 
   var drafts = start_drafts(plan.zones)
@@ -41,11 +45,12 @@ pub fn assign(plan: Plan) -> Map<Name, Draft> fails Problem {
   }
 
   hosts = plan.hosts.group_by(host => host.name)
-  for zone in plan.zones {
+  for at, zone in plan.zones {
     invariant drafts.keys() == planned
+    invariant every done in plan.zones[..at] { has_server_addresses(drafts[done.origin], plan) }
     invariant every other in plan.zones { is_draft_of(other, plan, drafts[other.origin].records) }
 
-    drafts[zone.origin].find_server_addresses(hosts)
+    drafts[zone.origin].find_server_addresses(hosts, proof_only(plan))
   }
 
   drafts
@@ -56,6 +61,18 @@ pub spec fn is_draft_of(zone: Zone, plan: Plan, contents: [Record]) -> Bool {
   (every record: Record {
     if rules.belongs_in(zone, plan, record.name, record.data) { is_listed(record, contents) }
   }) and every record in contents { rules.may_be_in(zone, plan, record.name, record.data) }
+}
+
+// Whether the draft has just the addresses that the plan gives for the servers that it names.
+pub spec fn has_server_addresses(draft: Draft, plan: Plan) -> Bool {
+  (every record: Record {
+    if rules.is_server_address(record, plan, draft.records) {
+      is_listed(record, draft.server_addresses)
+    }
+  })
+    and every record in draft.server_addresses {
+      rules.is_server_address(record, plan, draft.records)
+    }
 }
 
 fn start_drafts(zones: [Zone]) -> Map<Name, Draft> fails Problem {
@@ -194,13 +211,55 @@ fn home_of(entry: Entry, origins: Domains, zones: ProofOnly<List<Zone>>) -> Name
 
 fn Draft.add(edit self, take entry: Entry) { @records.push(entry.to_record(@default_ttl)) }
 
-fn Draft.find_server_addresses(edit self, hosts: Map<Name, List<Host>>) fails Problem {
-  servers = @records.filter_map(record => if record.data is :ns(server) { server } else { none })
-  for server in Set.of(servers) {
-    for host in hosts.get(server) else continue {
-      for entry in take address_entries(host) {
-        @server_addresses.push(entry.to_record(@default_ttl))
-      }
+fn Draft.find_server_addresses(edit self, hosts: Map<Name, List<Host>>, plan: ProofOnly<Plan>) {
+  proved require is_index_of(plan.hosts, hosts)
+  claim @records == old @records
+  claim has_server_addresses(self, plan)
+
+  found = address_entries(named_servers(@records, hosts, proof_only(plan.hosts)))
+  prove every host in plan.hosts {
+    if rules.names_server(@records, host.name) {
+      every address in host.addresses { is_entered(host.name, :address(address), found) }
     }
   }
+
+  prove every record: Record {
+    if rules.is_server_address(record, plan, @records) {
+      is_entered(record.name, record.data, found)
+    }
+  }
+
+  prove every entry in found {
+    entry.data is :address(_)
+      and rules.describes(plan, entry.name, entry.data)
+      and rules.names_server(@records, entry.name)
+  }
+
+  @server_addresses = found.map(entry => (copy entry).to_record(@default_ttl))
+}
+
+// Returns the hosts that the NS records in `contents` name.
+fn named_servers(
+  contents: [Record],
+  by_name: Map<Name, List<Host>>,
+  hosts: ProofOnly<List<Host>>,
+) -> List<Host> {
+  proved require is_index_of(hosts, by_name)
+  claim every host in hosts {
+    if rules.names_server(contents, host.name) { result.has(host) }
+  }
+
+  claim every host in result { hosts.has(host) and rules.names_server(contents, host.name) }
+
+  servers =
+    Set.of(contents.filter_map(record => if record.data is :ns(server) { server } else { none }))
+  prove every server: Name { servers.has(server) == rules.names_server(contents, server) }
+  servers.keys().flat_map(server => copy by_name.get(server) else [])
+}
+
+spec fn is_index_of(hosts: [Host], by_name: Map<Name, List<Host>>) -> Bool {
+  (every host in hosts { by_name.get(host.name) is some(group) and group.has(host) })
+    and every name, group in by_name {
+      every host in group { host.name == name and hosts.has(host) }
+    }
 }

@@ -34,7 +34,11 @@ pub fn described_entries(plan: Plan) -> List<Entry> fails Problem {
     }
   }
 
-  var entries = plan.hosts.flat_map(host => address_entries(host))
+  if plan.hosts.first_where(host => host.addresses.is_empty()) is some(host) {
+    fail :no_addresses(host.name)
+  }
+
+  var entries = address_entries(plan.hosts)
   entries += plan.aliases.map(it => Entry { name: it.name, ttl: it.ttl, data: :cname(it.target) })
   entries += plan.mail_servers.map(mail_entry)
   entries += plan.services.map(service_entry)
@@ -52,9 +56,21 @@ pub fn described_entries(plan: Plan) -> List<Entry> fails Problem {
   entries
 }
 
-pub fn address_entries(host: Host) -> List<Entry> fails Problem {
-  if host.addresses.is_empty() { fail :no_addresses(host.name) }
-  host.addresses.map(address => Entry { name: host.name, ttl: host.ttl, data: :address(address) })
+pub fn address_entries(hosts: [Host]) -> List<Entry> {
+  claim every host in hosts {
+    every address in host.addresses { is_entered(host.name, :address(address), result) }
+  }
+
+  claim every entry in result {
+    entry.data is :address(address)
+      and any host in hosts { host.name == entry.name and host.addresses.has(address) }
+  }
+
+  hosts.flat_map(host => host.addresses.map(address => Entry {
+    name: host.name,
+    ttl: host.ttl,
+    data: :address(address),
+  }))
 }
 
 fn mail_entry(mail: MailServer) -> Entry {

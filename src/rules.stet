@@ -121,3 +121,45 @@ pub spec fn is_true_report(report: Hidden, zone: Zone, plan: Plan, published: [R
 pub spec fn names_server(contents: [Record], server: Name) -> Bool {
   any record in contents { record.data is :ns(target) and target == server }
 }
+
+// A delegation covers everything at or beneath its name, apart from its own NS records.
+pub spec fn is_covered(record: Record, origin: Name, contents: [Record]) -> Bool {
+  any cut in contents {
+    cut.data is :ns(_)
+      and cut.name != origin
+      and record.name.is_within(cut.name)
+      and not (record.data is :ns(_) and record.name == cut.name)
+  }
+}
+
+// Whether this is an address that the plan gives for a server within the zone.
+pub spec fn is_glue(record: Record, origin: Name, plan: Plan, published: [Record]) -> Bool {
+  is_server_address(record, plan, published) and record.name.is_within(origin)
+}
+
+pub spec fn is_server_address(record: Record, plan: Plan, contents: [Record]) -> Bool {
+  record.data is :address(_)
+    and describes(plan, record.name, record.data)
+    and names_server(contents, record.name)
+}
+
+// Whether each server within the zone has an address there, and all those that the plan gives it.
+pub spec fn has_all_glue(origin: Name, plan: Plan, published: [Record]) -> Bool {
+  (every record: Record {
+    if is_glue(record, origin, plan, published) { is_listed(record, published) }
+  })
+    and every record in published {
+      if record.data is :ns(server) and server.is_within(origin) {
+        any other in published { other.name == server and other.data is :address(_) }
+      }
+    }
+}
+
+// Whether each record is glue, or else comes from the plan and isn't beneath a delegation.
+pub spec fn has_nothing_else(zone: Zone, plan: Plan, published: [Record]) -> Bool {
+  every record in published {
+    is_glue(record, zone.origin, plan, published)
+      or (may_be_in(zone, plan, record.name, record.data)
+        and not is_covered(record, zone.origin, published))
+  }
+}
