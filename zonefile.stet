@@ -2,6 +2,8 @@
 
 pub module
 
+part proofs/refusing
+
 must only panic explicitly
 
 import ./src/delegations
@@ -11,6 +13,7 @@ import ./src/names
 import ./src/plan as plans
 import ./src/problems
 import ./src/records
+import ./src/refusals
 import ./src/rules
 import ./src/serials
 import ./src/zone_files
@@ -88,6 +91,9 @@ pub fn build(plan: Plan, previous: [Snapshot]) -> (List<ZoneFile>, List<Hidden>)
     }
   }
 
+  // A plan is refused only for a problem that it really has.
+  claim if fails problem { refusals.is_justified(problem, plan, previous) }
+
   last_published = by_origin(previous)
   assigned = drafts.assign(plan)
   var files = List<ZoneFile>(), hidden = List<Hidden>()
@@ -111,7 +117,9 @@ pub fn build(plan: Plan, previous: [Snapshot]) -> (List<ZoneFile>, List<Hidden>)
 
     origin = zone.origin
     draft = assigned[origin]
+    proof missing_glue_is_a_fault(plan, zone, draft)
     outcome = delegations.apply(origin, draft.records, draft.server_addresses)
+    proof conflict_is_a_fault(plan, zone, draft, outcome.published)
     files.push(ZoneFile(origin, outcome.published, last_published.get(origin)))
     hidden.append(outcome.hidden)
   }
@@ -128,6 +136,11 @@ spec fn follows(file: ZoneFile, previous: [Snapshot]) -> Bool {
 }
 
 fn by_origin(snapshots: [Snapshot]) -> Map<Name, read Snapshot> fails Problem {
+  claim if fails problem {
+    problem is :duplicate_snapshot(name)
+      and snapshots.count(snapshot => snapshot.origin == name) > 1
+  }
+
   claim if succeeds {
     every origin: Name {
       result.get(origin) == snapshots.first_where(snapshot => snapshot.origin == origin)

@@ -29,6 +29,14 @@ pub fn apply(origin: Name, contents: [Record], addresses: [Record]) -> Outcome f
       and not addresses.any(address => address.name == server)
   }
 
+  claim if fails problem {
+    problem is :server_without_address(server)
+      and is_needed(server, origin, contents)
+      and not addresses.any(address => address.name == server)
+  }
+
+  claim if succeeds { records.has_one_ttl_each(result.published) }
+
   // Nothing that a delegation covers is published, apart from glue, and nothing is made up.
   claim if succeeds {
     every record in result.published {
@@ -143,6 +151,13 @@ fn find_glue(origin: Name, visible: [Record], addresses: [Record]) -> List<Recor
       and not addresses.any(address => address.name == server)
   }
 
+  claim if fails problem {
+    problem is :server_without_address(server)
+      and server.is_within(origin)
+      and rules.names_server(visible, server)
+      and not addresses.any(address => address.name == server)
+  }
+
   claim if succeeds {
     every glue in result {
       addresses.has(glue) and glue.name.is_within(origin) and rules.names_server(visible, glue.name)
@@ -172,7 +187,7 @@ fn needed_server(record: Record, origin: Name) -> Name? {
 }
 
 // Whether `server` is named within the zone, and by an NS record that's in effect.
-spec fn is_needed(server: Name, origin: Name, contents: [Record]) -> Bool {
+pub spec fn is_needed(server: Name, origin: Name, contents: [Record]) -> Bool {
   server.is_within(origin) and any record in contents {
     record.data is :ns(target) and target == server and not is_covered(record, origin, contents)
   }

@@ -8,6 +8,7 @@ import ./plan { Host, Plan, Zone }
 import ./pointers { derived_pointers }
 import ./problems { Problem }
 import ./records { Data, Record, Seconds, Soa, is_listed }
+import ./refusals
 import ./rules
 
 // A zone's records, before they're checked and sorted. `server_addresses` are those of the servers
@@ -22,6 +23,7 @@ pub data Draft {
 pub fn assign(plan: Plan) -> Map<Name, Draft> fails Problem {
   spec planned = plan.zones.map(zone => zone.origin)
 
+  claim if fails problem { refusals.is_fault(problem, plan) }
   claim if succeeds { result.keys() == planned }
   claim if succeeds {
     every zone in plan.zones { is_draft_of(zone, plan, result[zone.origin].records) }
@@ -33,7 +35,7 @@ pub fn assign(plan: Plan) -> Map<Name, Draft> fails Problem {
 
   claim if succeeds { rules.has_homes(plan) }
 
-  var drafts = start_drafts(plan.zones)
+  var drafts = start_drafts(plan)
   if place(edit drafts, plan.zones, described_entries(plan)) is some(name) {
     fail :outside_every_zone(name)
   }
@@ -75,20 +77,21 @@ pub spec fn has_server_addresses(draft: Draft, plan: Plan) -> Bool {
     }
 }
 
-fn start_drafts(zones: [Zone]) -> Map<Name, Draft> fails Problem {
-  spec planned = zones.map(zone => zone.origin)
+fn start_drafts(plan: Plan) -> Map<Name, Draft> fails Problem {
+  spec planned = plan.zones.map(zone => zone.origin)
 
+  claim if fails problem { refusals.is_fault(problem, plan) }
   claim if succeeds { result.keys() == planned }
   claim if succeeds {
-    every zone in zones {
+    every zone in plan.zones {
       result.has(zone.origin) and is_start_of(zone, result[zone.origin].records)
     }
   }
 
   var drafts = Map<Name, Draft>()
-  for at, zone in zones {
+  for at, zone in plan.zones {
     invariant drafts.keys() == planned[..at]
-    invariant every done in zones[..at] {
+    invariant every done in plan.zones[..at] {
       drafts.has(done.origin) and is_start_of(done, drafts[done.origin].records)
     }
 
@@ -140,7 +143,7 @@ fn place(edit drafts: Map<Name, Draft>, zones: [Zone], take entries: List<Entry>
 
   claim if result is some(name) {
     any entry in given {
-      entry.name == name and not rules.has_home(zones, name, entry.data)
+      entry.name == name and rules.is_outside(zones, name, entry.data)
     }
   }
 
@@ -164,7 +167,7 @@ fn place(edit drafts: Map<Name, Draft>, zones: [Zone], take entries: List<Entry>
 
     invariant if stray is some(name) {
       any done in given {
-        done.name == name and not rules.has_home(zones, name, done.data)
+        done.name == name and rules.is_outside(zones, name, done.data)
       }
     }
 
@@ -205,6 +208,7 @@ fn home_of(entry: Entry, origins: Domains, zones: ProofOnly<List<Zone>>) -> Name
   }
 
   claim (result is not none) == rules.has_home(zones, entry.name, entry.data)
+  claim (result is none) == rules.is_outside(zones, entry.name, entry.data)
 
   if entry.data is :ns(_) { origins.closest_above(entry.name) } else { origins.closest(entry.name) }
 }

@@ -4,6 +4,7 @@ import ./names { Domains, Name }
 import ./plan { Delegation, Host, MailServer, Plan, Service, Zone }
 import ./problems { Problem }
 import ./records { Data, Mx, Record, Seconds, Srv }
+import ./refusals
 import ./rules
 
 // A record that has no zone yet, and so may have no TTL.
@@ -20,6 +21,7 @@ pub spec fn is_entered(name: Name, data: Data, entries: [Entry]) -> Bool {
 
 // Returns all that the plan describes, apart from its zones and delegations.
 pub fn described_entries(plan: Plan) -> List<Entry> fails Problem {
+  claim if fails problem { refusals.is_fault(problem, plan) }
   claim if succeeds {
     every entry in result {
       entry.data is not :ns(_) and rules.describes(plan, entry.name, entry.data)
@@ -85,6 +87,7 @@ fn service_entry(service: Service) -> Entry {
 
 // Returns the NS records of the plan's delegations, and of its zones that are beneath another.
 pub fn delegation_entries(plan: Plan) -> List<Entry> fails Problem {
+  claim if fails problem { refusals.is_fault(problem, plan) }
   claim if succeeds {
     every record: Record {
       if record.data is :ns(_) and is_delegation(plan, record.name, record.data) {
@@ -142,6 +145,7 @@ pub fn check_servers(name: Name, servers: [Name]) fails Problem {
 
 // Returns a delegation for each zone that's beneath another, unless the plan already has one.
 fn derived_delegations(plan: Plan) -> List<Delegation> fails Problem {
+  claim if fails problem { refusals.is_fault(problem, plan) }
   claim if succeeds {
     every it in result {
       any zone in plan.zones {

@@ -6,7 +6,7 @@ import ./plan { Alias, Plan }
 import ./rules
 
 pub fn derived_pointers(plan: Plan) -> List<Entry> {
-  claim every entry in result { rules.points_to_host(plan, entry.data) }
+  claim every entry in result { rules.points_to_host(plan, entry.name, entry.data) }
 
   alias_targets = agreed_targets(plan.aliases)
   overridden = Set.of(plan.pointers.map(pointer => pointer.name))
@@ -27,8 +27,15 @@ pub fn derived_pointers(plan: Plan) -> List<Entry> {
 // Leaves out a name whose aliases disagree, since following one would make the files depend on the
 // plan's order. Such a plan is refused unless they're hidden, and then the pointer is reported too.
 fn agreed_targets(aliases: [Alias]) -> Map<Name, Name> {
+  claim every alias in aliases { result.has(alias.name) or rules.is_disputed(alias, aliases) }
+
   var targets = Map.of(aliases, alias => (alias.name, alias.target))
   for alias in aliases {
+    invariant every it in aliases { targets.has(it.name) or rules.is_disputed(it, aliases) }
+    invariant every name, target in targets {
+      any it in aliases { it.name == name and it.target == target }
+    }
+
     if targets.get(alias.name) != alias.target { _ = targets.swap_remove(alias.name) }
   }
 
@@ -38,6 +45,8 @@ fn agreed_targets(aliases: [Alias]) -> Map<Name, Name> {
 // In a classless delegation (RFC 2317) a reverse name is an alias, and its pointer belongs where
 // that leads. Returns none if the aliases go round in a circle.
 fn follow_aliases(take name: Name, alias_targets: Map<Name, Name>) -> Name? {
+  claim if result is some(end) { not alias_targets.has(end) }
+
   var found = name
   for _ in 0..=alias_targets.size { found = alias_targets.get(found) else return found }
   none

@@ -69,6 +69,7 @@ pub fn Data.kind(self) -> Kind {
 pub fn tidy(records: [Record]) -> List<Record> {
   claim every record in records { is_listed(record, result) }
   claim every record in result { is_listed(record, records) }
+  claim has_one_ttl_each(result)
 
   var lowest_ttls = Map<(Name, Kind), Seconds>()
   for record in records {
@@ -81,6 +82,10 @@ pub fn tidy(records: [Record]) -> List<Record> {
     distinct.add(Record { ..record, ttl: lowest_ttls[(record.name, record.data.kind())] })
   }
 
+  prove every record in distinct {
+    lowest_ttls.get((record.name, record.data.kind())) == record.ttl
+  }
+
   // Each key is made once, which a sort that compared records would do many times.
   var keyed = distinct.map(record => (record.sort_key(), record))
   keyed.sort_with((a, b) => a.0 < b.0)
@@ -90,6 +95,15 @@ pub fn tidy(records: [Record]) -> List<Record> {
 // Whether `records` has this record, with any TTL.
 pub spec fn is_listed(record: Record, records: [Record]) -> Bool {
   any other in records { other.name == record.name and other.data == record.data }
+}
+
+// Whether no two records differ only in their TTLs.
+pub spec fn has_one_ttl_each(records: [Record]) -> Bool {
+  every a in records {
+    every b in records {
+      if a.name == b.name and a.data == b.data { a == b }
+    }
+  }
 }
 
 // No two records of a tidy zone have the same key, so its order never depends on the plan's.

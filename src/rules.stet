@@ -3,7 +3,7 @@
 
 import ./delegations { Hidden }
 import ./names { Name }
-import ./plan { Plan, Zone }
+import ./plan { Alias, Plan, Zone }
 import ./records { Data, Record, is_listed }
 
 // Whether the caller asked for this record in so many words.
@@ -65,19 +65,30 @@ pub spec fn belongs_in(zone: Zone, plan: Plan, name: Name, data: Data) -> Bool {
       and is_home(zone.origin, plan.zones, name, data))
 }
 
-// Whether this could be a derived pointer. It doesn't say which name one should have.
-pub spec fn points_to_host(plan: Plan, data: Data) -> Bool {
-  data is :ptr(target) and any host in plan.hosts { host.name == target and host.has_reverse }
+// Whether this could be a derived pointer. All that it says of the name is that it isn't an alias,
+// unless its aliases disagree.
+pub spec fn points_to_host(plan: Plan, name: Name, data: Data) -> Bool {
+  data is :ptr(target)
+    and (any host in plan.hosts { host.name == target and host.has_reverse })
+    and every alias in plan.aliases { alias.name != name or is_disputed(alias, plan.aliases) }
+}
+
+pub spec fn is_disputed(alias: Alias, aliases: [Alias]) -> Bool {
+  any other in aliases { other.name == alias.name and other.target != alias.target }
 }
 
 // Whether the zone may publish or report this record, other than as glue.
 pub spec fn may_be_in(zone: Zone, plan: Plan, name: Name, data: Data) -> Bool {
   belongs_in(zone, plan, name, data)
-    or (points_to_host(plan, data) and is_home(zone.origin, plan.zones, name, data))
+    or (points_to_host(plan, name, data) and is_home(zone.origin, plan.zones, name, data))
 }
 
 pub spec fn has_home(zones: [Zone], name: Name, data: Data) -> Bool {
   any zone in zones { is_home(zone.origin, zones, name, data) }
+}
+
+pub spec fn is_outside(zones: [Zone], name: Name, data: Data) -> Bool {
+  every zone in zones { not encloses(zone.origin, name, data) }
 }
 
 // Whether each record that the plan describes belongs in one of its zones.

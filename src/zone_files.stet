@@ -16,6 +16,10 @@ ZoneFile is Equal
 pub fn ZoneFile.new(origin: Name, take contents: List<Record>, previous: read Snapshot?) -> ZoneFile
     fails Problem {
   claim fails == not aliases_stand_alone(old contents)
+  claim if fails problem {
+    problem is :alias_conflict(name) and has_conflict_at(name, old contents)
+  }
+
   claim if succeeds {
     result.snapshot.origin == origin
       and result.snapshot.records == old contents
@@ -47,8 +51,17 @@ pub spec fn aliases_stand_alone(contents: [Record]) -> Bool {
   }
 }
 
+pub spec fn has_conflict_at(name: Name, contents: [Record]) -> Bool {
+  any alias in contents {
+    alias.name == name
+      and alias.data is :cname(_)
+      and any other in contents { other.name == name and other != alias }
+  }
+}
+
 fn find_alias_conflict(contents: [Record]) -> Name? {
   claim (result is none) == aliases_stand_alone(contents)
+  claim if result is some(name) { has_conflict_at(name, contents) }
 
   aliases =
     Map.of(contents.filter(record => record.data is :cname(_)), alias => (alias.name, alias))

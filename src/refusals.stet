@@ -1,0 +1,83 @@
+// What has to be true of a plan for it to be refused with each problem. None of this is compiled.
+
+import ./names { Name }
+import ./plan { Plan, Zone }
+import ./problems { Problem }
+import ./records { Data, Record }
+import ./rules { belongs_in, describes, encloses, has_home }
+import ./serials { Snapshot }
+
+pub spec fn is_justified(problem: Problem, plan: Plan, previous: [Snapshot]) -> Bool {
+  match problem {
+    :duplicate_snapshot(name) => previous.count(snapshot => snapshot.origin == name) > 1
+    else => is_fault(problem, plan)
+  }
+}
+
+pub spec fn is_fault(problem: Problem, plan: Plan) -> Bool {
+  match problem {
+    :duplicate_snapshot(_) => false
+    :duplicate_zone(name) => plan.zones.count(zone => zone.origin == name) > 1
+    :wildcard_zone(name) => name.is_wildcard()
+      and ((any zone in plan.zones { zone.origin == name })
+        or any it in plan.delegations { it.name == name })
+    :no_servers(name) => (any zone in plan.zones { zone.origin == name and zone.servers.size == 0 })
+      or any it in plan.delegations { it.name == name and it.servers.size == 0 }
+    :no_addresses(name) => any host in plan.hosts { host.name == name and host.addresses.size == 0 }
+    :outside_every_zone(name) => (any data: Data { describes(plan, name, data) })
+      and every zone in plan.zones { not name.is_within(zone.origin) }
+    :no_parent_zone(name) => (any it in plan.delegations { it.name == name })
+      and every zone in plan.zones { zone.origin == name or not name.is_within(zone.origin) }
+    :mismatched_servers(name) => (any it in plan.delegations { it.name == name })
+      and any zone in plan.zones {
+        zone.origin == name and not is_delegated_to_own_servers(zone, plan)
+      }
+    :server_without_address(server) => lacks_address(server, plan)
+    :alias_conflict(name) => is_shared_with_alias(name, plan)
+  }
+}
+
+pub spec fn is_delegated_to_own_servers(zone: Zone, plan: Plan) -> Bool {
+  every server: Name {
+    zone.servers.has(server)
+      == any it in plan.delegations { it.name == zone.origin and it.servers.has(server) }
+  }
+}
+
+// Whether no host has an address for the server, though a zone that holds its name has to publish
+// an NS record for it.
+pub spec fn lacks_address(server: Name, plan: Plan) -> Bool {
+  (every host in plan.hosts { host.name != server or host.addresses.size == 0 })
+    and any zone in plan.zones {
+      server.is_within(zone.origin) and any record: Record {
+        record.data is :ns(target) and target == server and is_visible(record, zone, plan)
+      }
+    }
+}
+
+// Whether an alias that isn't hidden has a rival for this name.
+pub spec fn is_shared_with_alias(name: Name, plan: Plan) -> Bool {
+  any alias: Record {
+    alias.name == name
+      and alias.data is :cname(_)
+      and (any zone in plan.zones { is_visible(alias, zone, plan) })
+      and has_rival(alias, plan)
+  }
+}
+
+// Whether a zone, or a different record of the plan, has this record's name.
+pub spec fn has_rival(record: Record, plan: Plan) -> Bool {
+  (any zone in plan.zones { zone.origin == record.name })
+    or any data: Data { data != record.data and describes(plan, record.name, data) }
+}
+
+// Whether the record belongs in the zone, and isn't beneath one of the zone's delegations.
+pub spec fn is_visible(record: Record, zone: Zone, plan: Plan) -> Bool {
+  belongs_in(zone, plan, record.name, record.data) and every cut: Record {
+    if cut.data is :ns(_)
+        and cut.name != zone.origin
+        and belongs_in(zone, plan, cut.name, cut.data) {
+      not encloses(cut.name, record.name, record.data)
+    }
+  }
+}
