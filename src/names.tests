@@ -17,6 +17,16 @@ test "what a zone file would read as syntax is refused" {
   expect Name(text) fails BadName { flaw: :bad_character, .. }
 }
 
+test "no other ASCII character gets into a name" {
+  byte = u8(each(0..128))
+  text = "a{Char(byte)}b"
+  if byte.is_letter() or byte.is_digit() or byte is '-' | '_' | '/' | '.' {
+    expect Name(text).absolute == "{text.lower_ascii()}."
+  } else {
+    expect Name(text) fails BadName { flaw: :bad_character, .. }
+  }
+}
+
 test "a label has up to 63 bytes, and a name up to 253" {
   label = "a".repeat(63)
   longest = "{label}.{label}.{label}.{"a".repeat(61)}"

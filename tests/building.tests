@@ -1,7 +1,9 @@
 import zonefile {
-  Alias, Host, MailServer, Name, Plan, Pointer, Seconds, Service, TextEntry, Timers, Zone, build,
+  Alias, Host, MailServer, Mailbox, Name, Plan, Pointer, Seconds, Service, TextEntry, Timers, Zone,
+  build,
 }
 import ./helpers { alias, host, lines, refusal, zone }
+import ./reader
 
 fn sample() -> Plan {
   Plan {
@@ -72,6 +74,29 @@ test "only the zone that changed gets a new serial" {
   expect first.map(file => (file.snapshot.serial, file.is_changed)) == [(1, true), (1, true)]
   expect second.map(file => (file.snapshot.serial, file.is_changed)) == [(1, false), (2, true)]
   expect second[0].text() == first[0].text()
+}
+
+test "a change to any of a zone's settings advances its serial" {
+  plain = zone("x")
+  changed = each(
+    Zone { ..plain, ttl: 1 },
+    Zone { ..plain, primary: Name("a.net") },
+    Zone { ..plain, servers: plain.servers + [Name("a.net")] },
+    Zone { ..plain, contact: Mailbox(each("DNS@example.net", "dns@example.org")) },
+    Zone {
+      ..plain,
+      timers: each(
+        Timers { refresh: 1 },
+        Timers { retry: 1 },
+        Timers { expire: 1 },
+        Timers { negative_ttl: 1 },
+      ),
+    },
+  )
+  (before, _) = build(Plan { zones: [plain] }, [])
+  (after, _) = build(Plan { zones: [changed] }, [before[0].snapshot])
+  expect after[0].snapshot.serial == 2
+  expect reader.load(after[0].text()).lines != reader.load(before[0].text()).lines
 }
 
 test "an alias can't share its name" {

@@ -1,5 +1,6 @@
+import addr { Addr }
 import json
-import zonefile { Plan, Snapshot, build }
+import zonefile { Host, Mailbox, Name, Plan, Snapshot, TextEntry, Zone, build }
 import ./helpers { host, zone }
 
 const zones = `"zones": [{"origin": "Example.com", "servers": ["ns.example.net"], "contact": "dns@example.net"}]`
@@ -35,4 +36,21 @@ test "a saved snapshot is recognized as unchanged" {
   plan = Plan { zones: [zone("example.com")], hosts: [host("a.example.com", "192.0.2.1")] }
   (files, _) = build(plan, [json.decode_saved<Snapshot>(saved)])
   expect files[0].snapshot.serial == 2027010900 and not files[0].is_changed
+}
+
+// A value that came back different would advance its zone's serial on every run.
+test "any contact, address and text is unchanged after it's saved" (
+  user: Text,
+  at: Addr,
+  text: Text,
+) {
+  plan = Plan {
+    zones: [Zone { ..zone("x"), contact: Mailbox("{user.first_bytes(62)}a@example.net") }],
+    hosts: [Host { name: Name("x"), addresses: [at] }],
+    texts: [TextEntry { name: Name("x"), value: text.first_bytes(65_279) }],
+  }
+
+  (files, _) = build(plan, [])
+  saved = json.decode_saved<Snapshot>(json.encode(files[0].snapshot))
+  expect not build(plan, [saved]).0[0].is_changed
 }
