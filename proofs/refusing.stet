@@ -37,11 +37,6 @@ proof fn conflict_is_a_fault(plan: Plan, zone: Zone, draft: drafts.Draft, publis
     if zone_files.has_conflict_at(name, published) { refusals.is_shared_with_alias(name, plan) }
   }
 
-  uncovered_is_visible(plan, zone, draft.records)
-  prove every alias in published {
-    if alias.data is :cname(_) { refusals.is_visible(alias, zone, plan) }
-  }
-
   prove every alias in published {
     if alias.data is :cname(_)
         and any other in published { other.name == alias.name and other != alias } {

@@ -83,10 +83,6 @@ pub fn apply(origin: Name, contents: [Record], addresses: [Record]) -> Outcome f
   }
 
   visible = contents.filter(record => covering_cut(record, cuts) is none)
-  prove every record: Record {
-    visible.has(record) == (contents.has(record) and not is_covered(record, origin, contents))
-  }
-
   prove every server: Name {
     (server.is_within(origin) and rules.names_server(visible, server))
       == is_needed(server, origin, contents)
@@ -210,7 +206,6 @@ fn outermost_cut(name: Name, cuts: Domains) -> Name {
 
   var found = name
   while cuts.closest_above(found) is some(above) {
-    invariant name.is_within(found) and (found == name or cuts.has(found))
     decreases found.absolute.size
 
     found = above

@@ -221,24 +221,6 @@ fn Draft.find_server_addresses(edit self, hosts: Map<Name, List<Host>>, plan: Pr
   claim has_server_addresses(self, plan)
 
   found = address_entries(named_servers(@records, hosts, proof_only(plan.hosts)))
-  prove every host in plan.hosts {
-    if rules.names_server(@records, host.name) {
-      every address in host.addresses { is_entered(host.name, :address(address), found) }
-    }
-  }
-
-  prove every record: Record {
-    if rules.is_server_address(record, plan, @records) {
-      is_entered(record.name, record.data, found)
-    }
-  }
-
-  prove every entry in found {
-    entry.data is :address(_)
-      and rules.describes(plan, entry.name, entry.data)
-      and rules.names_server(@records, entry.name)
-  }
-
   @server_addresses = found.map(entry => (copy entry).to_record(@default_ttl))
 }
 

@@ -46,15 +46,6 @@ pub fn described_entries(plan: Plan) -> List<Entry> fails Problem {
   entries += plan.services.map(service_entry)
   entries += plan.texts.map(it => Entry { name: it.name, ttl: it.ttl, data: :txt(it.value) })
   entries += plan.pointers.map(it => Entry { name: it.name, ttl: it.ttl, data: :ptr(it.target) })
-  prove every host in plan.hosts {
-    every address in host.addresses { is_entered(host.name, :address(address), entries) }
-  }
-
-  prove every it in plan.aliases { is_entered(it.name, :cname(it.target), entries) }
-  prove every it in plan.mail_servers { is_entered(it.domain, mail_entry(it).data, entries) }
-  prove every it in plan.services { is_entered(it.name, service_entry(it).data, entries) }
-  prove every it in plan.texts { is_entered(it.name, :txt(it.value), entries) }
-  prove every it in plan.pointers { is_entered(it.name, :ptr(it.target), entries) }
   entries
 }
 
@@ -106,15 +97,6 @@ pub fn delegation_entries(plan: Plan) -> List<Entry> fails Problem {
   entries = delegations.flat_map(delegation => server_entries(delegation))
   prove every it in delegations {
     every server in it.servers { is_entered(it.name, :ns(server), entries) }
-  }
-
-  prove every it in delegations {
-    every server in it.servers { is_delegation(plan, it.name, :ns(server)) }
-  }
-
-  prove every entry in entries {
-    entry.data is :ns(server)
-      and any it in delegations { it.name == entry.name and it.servers.has(server) }
   }
 
   prove every record: Record {

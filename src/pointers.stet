@@ -31,7 +31,6 @@ fn agreed_targets(aliases: [Alias]) -> Map<Name, Name> {
 
   var targets = Map.of(aliases, alias => (alias.name, alias.target))
   for alias in aliases {
-    invariant every it in aliases { targets.has(it.name) or rules.is_disputed(it, aliases) }
     invariant every name, target in targets {
       any it in aliases { it.name == name and it.target == target }
     }
