@@ -23,13 +23,14 @@
 ## Other rules
 - Names are ASCII, ignore case, and may leave off the final dot. A label has letters, digits, `-`, `_`
   and `/`, or is a leading `*`. An international name has to be given in its `xn--` form.
-- A plan is refused at its first problem, and then no zone is built.
+- A plan is refused for just one of its problems, and then no zone is built.
 - A described record that's in none of the plan's zones is refused. An address with no reverse zone in
   the plan just gets no pointer.
 - A record with no TTL takes that of the zone where it's written, and so do glue and pointers if their
   host has none. Records of one name and type all get the lowest of their TTLs. Repeats are dropped.
 - Records are sorted in DNS's canonical order of names (so `10` is before `2`), then by type with SOA
-  first, and then by value. The contact, and every name in the root zone, is written in full.
+  first, and then by value. The contact is written in full, and so is every name in the root zone
+  but the root's own.
 - An address that several hosts share points to all of them, apart from wildcards and those with
   `has_reverse: false`. A hidden host still gets its pointer.
 - If a reverse name is an alias, even a hidden one, its pointer goes where the chain of aliases ends

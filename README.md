@@ -72,22 +72,41 @@ then edit the plan, to see which serials move.
     tmp/main demo/plan.json tmp/zones
 
 ## What's proved
-- Among a zone's records, an alias never shares its name with another.
+These hold for every plan. Most are claims on `build`, in the terms of src/rules.stet.
+- **No record is lost.** If a plan is built, each record that it describes is in the closest zone that
+  holds its name, or is reported for that zone. So are each zone's SOA and NS records, and its
+  delegation from the zone above. A record is reported only if it's beneath the delegation that the
+  report names, and the zone has that delegation.
+- **Glue is complete.** If a zone's NS record names a server within the zone, the zone has every
+  address that the plan gives for it, and at least one. It has nothing else beneath a delegation.
+- **Nothing is made up.** Each record that's published or reported is one of those above, or is a
+  pointer to a host that has `has_reverse`.
+- **An alias stands alone.** Among a zone's records, it never shares its name with another.
+- **A refusal is true.** The `Problem` that `build` fails with is one that the plan or its snapshots
+  really have (src/refusals.stet). So if they have none, it isn't refused.
+- **Serials follow the records.** `build` returns one file for each zone. Its serial stays the same if
+  it has the same records as its previous snapshot, in any order, and otherwise becomes one that
+  secondary servers see as newer.
 - Shortening a name for a zone gives text that expands back to that name.
-- `build` returns one file for each zone. Its serial stays the same if it has the same records as its
-  previous snapshot, in any order, and otherwise becomes one that secondary servers see as newer.
-- Each record that was assigned to a zone is kept or reported. Only those beneath a delegation are
-  reported, and none of those is kept unless it's glue. If a published NS record names a server within
-  the zone, all the addresses that were found for it are kept, and the plan is refused if there are none.
 - A text value is divided into strings of at most 255 bytes that join up to the same value.
-- No index, sum or lookup in the package's own code can go out of range.
+- No index, sum or lookup in the package's own code can go out of range. `stet release` checks this.
+
+The proofs stop at a file's `snapshot`, so they don't cover its `text()`. The first three ignore TTLs,
+and don't say which pointers are derived.
 
 ## What's only tested
-Turning a plan into records, assigning them to zones, deriving pointers and delegations, finding
-servers' addresses, choosing TTLs, sorting, escaping and writing the lines are only tested. Generated
-plans are compared with a plain model, through a separate zone file reader. No real name server has
-loaded the files in these tests. A plan of 100,000 hosts and 1,000 zones, which makes half a million
-lines, takes under two seconds.
+- Deriving pointers: that each address gets one, at the right name, and when it's left out.
+- Choosing TTLs, sorting, dropping repeats, and not reporting glue as hidden.
+- Writing the lines: that each has the right fields, with names shortened for the right zone, and
+  texts and contacts escaped.
+- Refusing a zone or a snapshot that's given twice, a wildcard zone, an empty list of servers or
+  addresses, a delegation to the wrong servers, and a name that a zone file can't hold.
+- Reading plans and snapshots from JSON, and the demo.
+
+Generated plans, which use every kind of entry, are compared with a plain model (tests/model.tests),
+through a separate zone file reader. That covers each line and its order, each report and each refusal
+of a plan. No real name server has loaded the files in these tests. A plan of 100,000 hosts and 1,000
+zones, which makes half a million lines, takes under two seconds.
 
 The ranges of TTLs and ports, and the limit of 65,279 bytes on a text, are types. They're checked at
 run time when a plan is read from JSON. In code, use `Seconds.of` or `TextValue.of` for outside values.
