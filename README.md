@@ -89,6 +89,7 @@ These hold for every plan. Most are claims on `build`, in the terms of src/rules
   secondary servers see as newer.
 - Shortening a name for a zone gives text that expands back to that name.
 - A text value is divided into strings of at most 255 bytes that join up to the same value.
+- `build` always comes to an end.
 - No index, sum or lookup in the package's own code can go out of range. `stet release` checks this.
 
 The proofs stop at a file's `snapshot`, so they don't cover its `text()`. The first three ignore TTLs,

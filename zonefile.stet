@@ -94,6 +94,9 @@ pub fn build(plan: Plan, previous: [Snapshot]) -> (List<ZoneFile>, List<Hidden>)
   // A plan is refused only for a problem that it really has.
   claim if fails problem { refusals.is_justified(problem, plan, previous) }
 
+  // It ends even if the aliases go round in a circle.
+  claim terminates
+
   last_published = by_origin(previous)
   assigned = drafts.assign(plan)
   var files = List<ZoneFile>(), hidden = List<Hidden>()
