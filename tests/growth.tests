@@ -2,7 +2,7 @@
 
 import addr { Addr }
 import tasks
-import zonefile { Alias, Host, Name, Plan, build }
+import zonefile { Alias, Delegation, Host, MailServer, Name, Plan, Pointer, Zone, build }
 import ./helpers { host, zone }
 
 // How many entries of each kind a plan has. At this size, a step for each pair of them is too many.
@@ -35,4 +35,47 @@ test "every reverse name may be an alias, of itself or of the next one" {
       target: Name.reverse_of(nth_address(n + step)),
     }),
   })
+}
+
+// What the nth entry of a kind refers to. Entries may all meet at one name, stay apart, or form a
+// chain.
+type Spot = common | own | own_reverse | next_reverse
+
+fn Spot.nth_name(self, n: Int) -> Name {
+  match self {
+    :common => Name("common.x")
+    :own => Name("own{n}.x")
+    :own_reverse => Name.reverse_of(nth_address(n))
+    :next_reverse => Name.reverse_of(nth_address(n + 1))
+  }
+}
+
+type EntryKind = zone | delegation | alias | pointer | mail_server
+
+fn add(edit plan: Plan, kind: EntryKind, name: Name, target: Name) {
+  match kind {
+    :zone => plan.zones.push(Zone { ..zone(name.absolute), servers: [target] })
+    :delegation => plan.delegations.push(Delegation { name, servers: [target] })
+    :alias => plan.aliases.push(Alias { name, target })
+    :pointer => plan.pointers.push(Pointer { name, target })
+    :mail_server => plan.mail_servers.push(MailServer { domain: name, server: target })
+  }
+}
+
+// Pointers and glue come from matching hosts with other entries, so every plan has both.
+test "work grows in step with the plan, however its entries refer to each other" {
+  host_spot = each(Spot.common, :own)
+  is_address_shared = each(false, true)
+  kind = each(EntryKind.all)
+  name_spot = each(Spot.common, :own, :own_reverse)
+  target_spot = each(Spot.all)
+
+  var plan = Plan { zones: [zone("x"), zone("10.in-addr.arpa")] }
+  for n in 0..size {
+    address = nth_address(if is_address_shared { 0 } else { n })
+    plan.hosts.push(Host { name: host_spot.nth_name(n), addresses: [address] })
+    add(edit plan, kind, name_spot.nth_name(n), target_spot.nth_name(n))
+  }
+
+  expect_prompt_build(plan)
 }
