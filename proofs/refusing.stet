@@ -5,7 +5,7 @@ part of zonefile
 proof fn missing_glue_is_a_fault(plan: Plan, zone: Zone, draft: drafts.Draft) {
   require plan.zones.has(zone),
     drafts.is_draft_of(zone, plan, draft.records),
-    drafts.has_server_addresses(draft, plan)
+    drafts.has_server_addresses(draft, zone.origin, plan)
   claim every server: Name {
     if delegations.is_needed(server, zone.origin, draft.records)
         and not draft.server_addresses.any(address => address.name == server) {
@@ -15,12 +15,14 @@ proof fn missing_glue_is_a_fault(plan: Plan, zone: Zone, draft: drafts.Draft) {
 
   uncovered_is_visible(plan, zone, draft.records)
   prove every host in plan.hosts {
-    if rules.names_server(draft.records, host.name) and host.addresses.size > 0 {
+    if host.name.is_within(zone.origin)
+        and rules.names_server(draft.records, host.name)
+        and host.addresses.size > 0 {
       draft.server_addresses.any(address => address.name == host.name)
     }
   } by {
     spec first = Record { name: host.name, ttl: 0, data: :address(host.addresses[0]) }
-    prove rules.is_server_address(first, plan, draft.records)
+    prove rules.is_glue(first, zone.origin, plan, draft.records)
   }
 }
 

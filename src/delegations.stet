@@ -19,7 +19,8 @@ pub Hidden is Shown {
 
 pub data Outcome { published: List<Record>, hidden: List<Hidden> }
 
-// `addresses` has what the plan knows of the zone's name servers, whichever zones they're in.
+// `addresses` has what the plan knows of the name servers within `origin`, even in a zone beneath
+// it.
 pub fn apply(origin: Name, contents: [Record], addresses: [Record]) -> Outcome fails Problem {
   // It fails just when a server that's named within the zone has no address.
   claim fails == any record in contents {
@@ -178,7 +179,8 @@ fn find_glue(origin: Name, visible: [Record], addresses: [Record]) -> List<Recor
   addresses.filter(address => needed.has(address.name))
 }
 
-fn needed_server(record: Record, origin: Name) -> Name? {
+// Returns the server that an NS record names, if it's within the zone and so needs glue.
+pub fn needed_server(record: Record, origin: Name) -> Name? {
   if record.data is :ns(server) and server.is_within(origin) { server } else { none }
 }
 

@@ -1,5 +1,6 @@
 // Assigns each of a plan's records to its zone.
 
+import ./delegations { needed_server }
 import ./entries {
   Entry, address_entries, check_servers, delegation_entries, described_entries, is_entered,
 }
@@ -12,7 +13,7 @@ import ./refusals
 import ./rules
 
 // A zone's records, before they're checked and sorted. `server_addresses` are those of the servers
-// that its NS records name, which it may need as glue.
+// within the zone that its NS records name, which it may need as glue.
 pub data Draft {
   default_ttl: Seconds,
   records: List<Record> = [],
@@ -30,7 +31,7 @@ pub fn assign(plan: Plan) -> Map<Name, Draft> fails Problem {
   }
 
   claim if succeeds {
-    every zone in plan.zones { has_server_addresses(result[zone.origin], plan) }
+    every zone in plan.zones { has_server_addresses(result[zone.origin], zone.origin, plan) }
   }
 
   claim if succeeds { rules.has_homes(plan) }
@@ -49,10 +50,13 @@ pub fn assign(plan: Plan) -> Map<Name, Draft> fails Problem {
   hosts = plan.hosts.group_by(host => host.name)
   for at, zone in plan.zones {
     invariant drafts.keys() == planned
-    invariant every done in plan.zones[..at] { has_server_addresses(drafts[done.origin], plan) }
+    invariant every done in plan.zones[..at] {
+      has_server_addresses(drafts[done.origin], done.origin, plan)
+    }
+
     invariant every other in plan.zones { is_draft_of(other, plan, drafts[other.origin].records) }
 
-    drafts[zone.origin].find_server_addresses(hosts, proof_only(plan))
+    drafts[zone.origin].find_server_addresses(zone.origin, hosts, proof_only(plan))
   }
 
   drafts
@@ -65,15 +69,15 @@ pub spec fn is_draft_of(zone: Zone, plan: Plan, contents: [Record]) -> Bool {
   }) and every record in contents { rules.may_be_in(zone, plan, record.name, record.data) }
 }
 
-// Whether the draft has just the addresses that the plan gives for the servers that it names.
-pub spec fn has_server_addresses(draft: Draft, plan: Plan) -> Bool {
+// Whether the draft has just the addresses that the plan gives for its servers within `origin`.
+pub spec fn has_server_addresses(draft: Draft, origin: Name, plan: Plan) -> Bool {
   (every record: Record {
-    if rules.is_server_address(record, plan, draft.records) {
+    if rules.is_glue(record, origin, plan, draft.records) {
       is_listed(record, draft.server_addresses)
     }
   })
     and every record in draft.server_addresses {
-      rules.is_server_address(record, plan, draft.records)
+      rules.is_glue(record, origin, plan, draft.records)
     }
 }
 
@@ -215,31 +219,42 @@ fn home_of(entry: Entry, origins: Domains, zones: ProofOnly<List<Zone>>) -> Name
 
 fn Draft.add(edit self, take entry: Entry) { @records.push(entry.to_record(@default_ttl)) }
 
-fn Draft.find_server_addresses(edit self, hosts: Map<Name, List<Host>>, plan: ProofOnly<Plan>) {
+fn Draft.find_server_addresses(
+  edit self,
+  origin: Name,
+  hosts: Map<Name, List<Host>>,
+  plan: ProofOnly<Plan>,
+) {
   proved require is_index_of(plan.hosts, hosts)
   claim @records == old @records
-  claim has_server_addresses(self, plan)
+  claim has_server_addresses(self, origin, plan)
 
-  found = address_entries(named_servers(@records, hosts, proof_only(plan.hosts)))
+  found = address_entries(named_servers(origin, @records, hosts, proof_only(plan.hosts)))
   @server_addresses = found.map(entry => (copy entry).to_record(@default_ttl))
 }
 
-// Returns the hosts that the NS records in `contents` name.
+// Returns the hosts within `origin` that the NS records in `contents` name. Any number of zones may
+// share a server, but it's within only a few of them, so no host is copied many times.
 fn named_servers(
+  origin: Name,
   contents: [Record],
   by_name: Map<Name, List<Host>>,
   hosts: ProofOnly<List<Host>>,
 ) -> List<Host> {
   proved require is_index_of(hosts, by_name)
   claim every host in hosts {
-    if rules.names_server(contents, host.name) { result.has(host) }
+    if host.name.is_within(origin) and rules.names_server(contents, host.name) { result.has(host) }
   }
 
-  claim every host in result { hosts.has(host) and rules.names_server(contents, host.name) }
+  claim every host in result {
+    hosts.has(host) and host.name.is_within(origin) and rules.names_server(contents, host.name)
+  }
 
-  servers =
-    Set.of(contents.filter_map(record => if record.data is :ns(server) { server } else { none }))
-  prove every server: Name { servers.has(server) == rules.names_server(contents, server) }
+  servers = Set.of(contents.filter_map(record => needed_server(record, origin)))
+  prove every server: Name {
+    servers.has(server) == (server.is_within(origin) and rules.names_server(contents, server))
+  }
+
   servers.keys().flat_map(server => copy by_name.get(server) else [])
 }
 

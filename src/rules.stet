@@ -144,12 +144,9 @@ pub spec fn is_covered(record: Record, origin: Name, contents: [Record]) -> Bool
 }
 
 // Whether this is an address that the plan gives for a server within the zone.
-pub spec fn is_glue(record: Record, origin: Name, plan: Plan, published: [Record]) -> Bool {
-  is_server_address(record, plan, published) and record.name.is_within(origin)
-}
-
-pub spec fn is_server_address(record: Record, plan: Plan, contents: [Record]) -> Bool {
+pub spec fn is_glue(record: Record, origin: Name, plan: Plan, contents: [Record]) -> Bool {
   record.data is :address(_)
+    and record.name.is_within(origin)
     and describes(plan, record.name, record.data)
     and names_server(contents, record.name)
 }
