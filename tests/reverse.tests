@@ -1,3 +1,4 @@
+import random
 import zonefile { Host, Name, Plan, Pointer, build }
 import ./helpers { address, alias, delegation, host, lines, zone }
 
@@ -110,4 +111,21 @@ test "aliases that lead back to the reverse name get no pointer" {
     alias("x.example.com", "1.{reverse_origin}"),
   ]
   expect reverse_lines(plan) == ["1 3600 IN CNAME x.example.com."]
+}
+
+test "chains that join share their end, or their circle, in any order" (seed: u32) {
+  var plan = plan_with(List.filled_by(4, n => host("h{n}.example.com", "192.0.2.{n}")))
+  plan.aliases = [
+    alias("0.{reverse_origin}", "1.{reverse_origin}"),
+    alias("1.{reverse_origin}", "hop.example.com"),
+    alias("hop.example.com", "end.{reverse_origin}"),
+    alias("2.{reverse_origin}", "3.{reverse_origin}"),
+    alias("3.{reverse_origin}", "circle.example.com"),
+    alias("circle.example.com", "circle.example.com"),
+  ]
+
+  var rng = random.new(seed)
+  rng.shuffle(edit plan.aliases)
+  expect build(plan, []).0.flat_map(lines).filter(line => line.contains("PTR"))
+    == ["end 3600 IN PTR h0.example.com.", "end 3600 IN PTR h1.example.com."]
 }
