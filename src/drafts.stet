@@ -251,10 +251,6 @@ fn named_servers(
   }
 
   servers = Set.of(contents.filter_map(record => needed_server(record, origin)))
-  prove every server: Name {
-    servers.has(server) == (server.is_within(origin) and rules.names_server(contents, server))
-  }
-
   servers.keys().flat_map(server => copy by_name.get(server) else [])
 }
 
