@@ -46,3 +46,11 @@ test "a serial that may have been served is never used for other contents" {
   publish(plan_saying("b"), "zones")
   expect served_serial() == served + 1
 }
+
+test "a zone file that has no snapshot isn't overwritten" {
+  by_hand = "@ 3600 IN SOA ns.example.net. dns.example.net. 2027010900 7200 900 1209600 300\n"
+  io.make_folders("zones")
+  io.save("zones/example.com.zone", by_hand)
+  publish(plan_saying("a"), "zones") catch _ {}
+  expect io.read_text("zones/example.com.zone") == by_hand
+}
