@@ -54,3 +54,28 @@ test "a zone file that has no snapshot isn't overwritten" {
   publish(plan_saying("a"), "zones") catch _ {}
   expect io.read_text("zones/example.com.zone") == by_hand
 }
+
+type Step = say_a | say_b | leave_plan | lose_snapshot
+
+test "the served serial advances just when its file changes, even if a snapshot is lost" (
+  steps: List<Step>,
+) {
+  publish(plan_saying("a"), "zones")
+  var has_snapshot = true
+  for step in steps {
+    text = io.read_text("zones/example.com.zone")
+    serial = served_serial() else panic("nothing is served")
+    match step {
+      :say_a | :say_b => publish(plan_saying(step.name), "zones") catch _ {
+        expect not has_snapshot
+      }
+      :leave_plan => publish(Plan { zones: [] }, "zones")
+      :lose_snapshot => if has_snapshot {
+        io.remove("zones/example.com.zone.json")
+        has_snapshot = false
+      }
+    }
+
+    expect io.read_text("zones/example.com.zone") == text or served_serial() == serial + 1
+  }
+}
