@@ -66,7 +66,8 @@ Snapshots can be saved as JSON, and plans can be read from it.
 
 ## The demo
 demo/main.stet publishes a JSON plan to a folder, and keeps the snapshots there. Run it twice, and
-then edit the plan, to see which serials move.
+then edit the plan, to see which serials move. It writes nothing if it would replace a zone file
+that has no snapshot.
 
     stet build demo/main.stet
     tmp/main demo/plan.json tmp/zones

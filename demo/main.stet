@@ -6,7 +6,17 @@
 import io
 import json
 import system
-import zonefile { Plan, Snapshot }
+import zonefile { Plan, Snapshot, ZoneFile }
+
+// A zone file that the demo didn't write, or whose snapshot has been lost.
+data NoSnapshot { file_name: Text }
+
+NoSnapshot is Shown {
+  fn text(self) -> Text {
+    "{@file_name} has no snapshot, so its serial would go back to 1. "
+      + "To replace it, put its origin and serial in {@file_name}.json, with \"records\": []"
+  }
+}
 
 fn main() -> u8 {
   [plan_file, folder] = Env.args() else return io.report(2, "usage: demo PLAN.json FOLDER")
@@ -17,11 +27,13 @@ fn main() -> u8 {
 fn publish(plan: Plan, folder: Path) {
   io.make_folders(folder)
   _lock = io.lock("{folder}/")  // Two runs at once could give one serial to different contents.
-  previous = io.list_names(folder)
+  names = io.list_names(folder)
+  previous = names
     .filter(name => name.ends_with(".zone.json"))
     .map(name => json.decode_saved<Snapshot>(io.read("{folder}/{name}")))
 
   (files, hidden) = zonefile.build(plan, previous)
+  check_snapshots(files, previous, Set.of(names))
   for report in hidden { io.print_error("warning: {report}") }
 
   for file in files {
@@ -34,5 +46,14 @@ fn publish(plan: Plan, folder: Path) {
     io.save("{folder}/{file.file_name()}", file.text())
     state = if file.is_changed { "changed" } else { "unchanged" }
     Console.print("{file.file_name()}: serial {file.snapshot.serial}, {state}")
+  }
+}
+
+fn check_snapshots(files: [ZoneFile], previous: [Snapshot], existing_names: Set<Text>) {
+  remembered = Set.of(previous.map(snapshot => snapshot.origin))
+  for file in files {
+    if existing_names.has(file.file_name()) and not remembered.has(file.snapshot.origin) {
+      fail NoSnapshot { file_name: file.file_name() }
+    }
   }
 }

@@ -51,8 +51,16 @@ test "a zone file that has no snapshot isn't overwritten" {
   by_hand = "@ 3600 IN SOA ns.example.net. dns.example.net. 2027010900 7200 900 1209600 300\n"
   io.make_folders("zones")
   io.save("zones/example.com.zone", by_hand)
-  publish(plan_saying("a"), "zones") catch _ {}
+  expect publish(plan_saying("a"), "zones") fails NoSnapshot { file_name: "example.com.zone" }
   expect io.read_text("zones/example.com.zone") == by_hand
+
+  // This is what the message says to do.
+  io.save(
+    "zones/example.com.zone.json",
+    `{"origin": "example.com", "serial": 2027010900, "records": []}`,
+  )
+  publish(plan_saying("a"), "zones")
+  expect served_serial() == 2027010901
 }
 
 type Step = say_a | say_b | leave_plan | lose_snapshot
@@ -66,7 +74,7 @@ test "the served serial advances just when its file changes, even if a snapshot 
     text = io.read_text("zones/example.com.zone")
     serial = served_serial() else panic("nothing is served")
     match step {
-      :say_a | :say_b => publish(plan_saying(step.name), "zones") catch _ {
+      :say_a | :say_b => publish(plan_saying(step.name), "zones") catch NoSnapshot(_) {
         expect not has_snapshot
       }
       :leave_plan => publish(Plan { zones: [] }, "zones")
