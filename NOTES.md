@@ -37,10 +37,10 @@
   (RFC 2317). The chain stops at a name whose hidden aliases disagree, and the pointer is reported as
   hidden there. A chain that goes round in a circle or ends outside the plan's zones gets no pointer.
 - A record at a delegation's own name is hidden, even an alias. A hidden record can't cause an alias
-  conflict, and can advance a serial only through a pointer that's derived from it. Glue isn't reported
-  as hidden.
+  conflict, and can advance a serial only through a pointer that's derived from it, or as another
+  zone's glue. Glue isn't reported as hidden for the zone that publishes it.
 - A delegation of one of the plan's own zones has to name the same servers as that zone.
 - The targets of aliases, mail servers, services and pointers aren't checked.
 - A serial advances by 1, and goes from 4294967295 to 1. A change of TTL, timers, contact or primary
   server counts. The primary is the first of a zone's servers unless it's given.
-- A snapshot of a zone that isn't in the plan is ignored.
+- A snapshot of a zone that isn't in the plan is ignored, but two of any one zone are refused.

@@ -126,9 +126,9 @@ test "a zone that can't be served is refused" {
   expect refusal(Plan { zones: [Zone { ..zone("a"), servers: [] }] }) == "a. has no name servers"
 }
 
-test "two snapshots of one zone are refused" {
+test "two snapshots of one zone are refused, even if it has left the plan" {
   snapshot = build(sample(), []).0[0].snapshot
-  expect refusal(sample(), [snapshot, snapshot])
+  expect refusal(each(sample(), Plan { zones: [] }), [snapshot, snapshot])
     == "the zone example.com. has two previous snapshots"
 }
 

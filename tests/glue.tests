@@ -61,6 +61,19 @@ test "glue is copied from a zone of the plan, and a new address changes both zon
   expect after.map(file => file.snapshot.serial) == [2, 2]
 }
 
+test "a host may be hidden in its own zone, and still be glue in the one above" {
+  plan = Plan {
+    zones: [zone("x", server: "ns.b.a.x"), zone("a.x")],
+    hosts: [host("ns.b.a.x", "192.0.2.1")],
+    delegations: [delegation("b.a.x", "a.net")],
+  }
+
+  (files, hidden) = build(plan, [])
+  expect lines(files[0]).has("ns.b.a 3600 IN A 192.0.2.1")
+  expect hidden.map(report => (report.zone, report.record.name))
+    == [(Name("a.x"), Name("ns.b.a.x"))]
+}
+
 test "a server outside the zone gets no glue" {
   plan = Plan {
     zones: [zone("example.com"), zone("example.org")],
