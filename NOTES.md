@@ -10,6 +10,18 @@
   two delegations that are served from inside each other wouldn't.
 - **Should a hidden host or alias affect pointers?** It does, since whoever runs the delegated zone is
   expected to publish it. So it can change another zone, and advance that zone's serial.
+- **Should a classless reverse zone get pointers by itself?** One such as `0/26.2.0.192.in-addr.arpa`
+  gets them only through aliases in the zone above. If a provider holds that zone, the aliases can't be
+  in the plan, so it gets none and nothing warns of that. They have to be given as `pointers`. The
+  alternative is to let a zone say which addresses it holds, since its name doesn't follow a standard.
+- **Should a target that the plan shows to be broken be refused?** It's published with no warning: an
+  alias that leads round in a circle, a mail server that's an alias, or a name server in another of the
+  plan's zones that's an alias or has no address. Refusing would let one such entry stop every zone.
+- **Should records that can't fit in a DNS message be refused?** They're published with no warning. A
+  message holds 65,535 bytes, which is too few for the longest text, or for the pointers of an address
+  that thousands of hosts share. A name server may refuse the whole zone for it.
+- **Should a very long zone get a shorter file name?** It doesn't, and most disks allow 255 bytes. So
+  the demo stops with an error at a zone of over 245 bytes, having published those before it.
 
 ## Rules that must always hold
 1. An alias never shares its name with another record, or with a second alias.

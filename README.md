@@ -64,6 +64,9 @@ publish the file. A zone with no snapshot starts at serial 1, and secondary serv
 one would ignore it. To take over an existing zone, pass `Snapshot { origin, serial, records: [] }`.
 Snapshots can be saved as JSON, and plans can be read from it.
 
+**Publish every file, whether or not it `is_changed`.** That only compares it with its snapshot. If a
+run saved the snapshot and then failed to publish, the next run calls the zone unchanged.
+
 ## The demo
 demo/main.stet publishes a JSON plan to a folder, and keeps the snapshots there. Run it twice, and
 then edit the plan, to see which serials move. It writes nothing if it would replace a zone file
@@ -97,13 +100,15 @@ The proofs stop at a file's `snapshot`, so they don't cover its `text()`. The fi
 and don't say which pointers are derived.
 
 ## What's only tested
-- Deriving pointers: that each address gets one, at the right name, and when it's left out.
+- Deriving pointers: that each address gets one, at the right name, and when it's left out. The
+  proofs would allow a build with none.
 - Choosing TTLs, sorting, dropping repeats, and not reporting glue as hidden.
 - Writing the lines: that each has the right fields, with names shortened for the right zone, and
   texts and contacts escaped.
 - Refusing a zone or a snapshot that's given twice, a wildcard zone, an empty list of servers or
   addresses, a delegation to the wrong servers, and a name that a zone file can't hold.
 - Reading plans and snapshots from JSON, and the demo.
+- That time and memory grow in step with the plan (tests/growth.tests).
 
 Generated plans, which use every kind of entry, are compared with a plain model (tests/model.tests),
 through a separate zone file reader. That covers each line and its order, each report and each refusal
