@@ -1,27 +1,9 @@
 # Notes
 
 ## Open questions
-- **Should a hidden record stop the build?** SPEC.md says only that it's "reported". So the zones
-  are still built, without that record, and it's returned beside them.
-- **Should a derived record be reported when it's hidden?** It is, like any other, since whoever runs
-  the delegated zone would have to publish it.
-- **Is a zone's server without an address an error?** It is if the server is named within the zone
-  that has the NS record, even beneath a sibling delegation. Some such plans would resolve anyway, but
-  two delegations that are served from inside each other wouldn't.
-- **Should a hidden host or alias affect pointers?** It does, since whoever runs the delegated zone is
-  expected to publish it. So it can change another zone, and advance that zone's serial.
-- **Should a classless reverse zone get pointers by itself?** One such as `0/26.2.0.192.in-addr.arpa`
-  gets them only through aliases in the zone above. If a provider holds that zone, the aliases can't be
-  in the plan, so it gets none and nothing warns of that. They have to be given as `pointers`. The
-  alternative is to let a zone say which addresses it holds, since its name doesn't follow a standard.
-- **Should a target that the plan shows to be broken be refused?** It's published with no warning: an
-  alias that leads round in a circle, a mail server that's an alias, or a name server in another of the
-  plan's zones that's an alias or has no address. Refusing would let one such entry stop every zone.
-- **Should records that can't fit in a DNS message be refused?** They're published with no warning. A
-  message holds 65,535 bytes, which is too few for the longest text, or for the pointers of an address
-  that thousands of hosts share. A name server may refuse the whole zone for it.
-- **Should a very long zone get a shorter file name?** It doesn't, and most disks allow 255 bytes. So
-  the demo stops with an error at a zone of over 245 bytes, having published those before it.
+- **May `Problem` gain cases?** Programs that call `build` have to keep working, but a bad range needs
+  a refusal of its own. So it has new cases, and a caller that matches on every one with no `else`
+  has to add them before it compiles. Reusing an old case would have given a false reason.
 
 ## Rules that must always hold
 1. An alias never shares its name with another record, or with a second alias.
@@ -31,11 +13,17 @@
 4. Every shortened name expands to the full name that I meant.
 5. A zone's serial number advances exactly when its published contents change.
 6. A text value reads back as I gave it, however long it is and whatever it holds.
+7. A warning never changes a file or a serial, or stops a build.
+8. Each warning is true of the published files, and no fault listed under Warnings goes unreported.
+9. Programs that call `build`, their JSON plans and their saved snapshots keep working.
 
 ## Other rules
 - Names are ASCII, ignore case, and may leave off the final dot. A label has letters, digits, `-`, `_`
   and `/`, or is a leading `*`. An international name has to be given in its `xn--` form.
 - A plan is refused for just one of its problems, and then no zone is built.
+- A hidden record, even a derived one, is reported and doesn't stop the build.
+- A name server that's named within the zone that has its NS record needs an address, even beneath a
+  sibling delegation, or the plan is refused.
 - A described record that's in none of the plan's zones is refused. An address with no reverse zone in
   the plan just gets no pointer.
 - A record with no TTL takes that of the zone where it's written, and so do glue and pointers if their
@@ -44,7 +32,13 @@
   first, and then by value. The contact is written in full, and so is every name in the root zone
   but the root's own.
 - An address that several hosts share points to all of them, apart from wildcards and those with
-  `has_reverse: false`. A hidden host still gets its pointer.
+  `has_reverse: false`. A hidden host still gets its pointer, and so can advance another zone's serial.
+- A zone may give the first and last IPv4 address that it holds. If an address is in that range, and
+  its usual reverse name is in none of the plan's zones (not even beneath a delegation), its reverse
+  name is its last number under that zone's origin. The other rules for pointers then apply. No
+  aliases are derived. An IPv6 address is in no range, even one such as `::ffff:192.0.2.1`.
+- A range is refused if it runs backward, isn't IPv4, has ends that differ before the last number,
+  overlaps another zone's, or would make a name too long. That's so even if no host is in it.
 - If a reverse name is an alias, even a hidden one, its pointer goes where the chain of aliases ends
   (RFC 2317). The chain stops at a name whose hidden aliases disagree, and the pointer is reported as
   hidden there. A chain that goes round in a circle or ends outside the plan's zones gets no pointer.
@@ -52,7 +46,19 @@
   conflict, and can advance a serial only through a pointer that's derived from it, or as another
   zone's glue. Glue isn't reported as hidden for the zone that publishes it.
 - A delegation of one of the plan's own zones has to name the same servers as that zone.
-- The targets of aliases, mail servers, services and pointers aren't checked.
 - A serial advances by 1, and goes from 4294967295 to 1. A change of TTL, timers, contact or primary
   server counts. The primary is the first of a zone's servers unless it's given.
 - A snapshot of a zone that isn't in the plan is ignored, but two of any one zone are refused.
+
+### Warnings
+- There's one for each alias whose chain goes round in a circle, or ends at a name with no records.
+  The latter is allowed if the alias's own name is within `arpa`.
+- There's one for each NS, MX or SRV record whose target is an alias, or else has no address. The
+  targets of pointers, and a zone's primary, aren't judged.
+- There's one for each set of records of one name and type that needs over 65,535 bytes. That counts
+  16, plus the name, plus 12 and the data for each record, in DNS's wire form without compression.
+- Only published records are judged, in each zone that publishes them. So a zone's NS record and its
+  copy in the zone above each get a warning, and so do two MX records with one bad target.
+- A target is looked up in the closest of the plan's zones, wildcards included (RFC 4592). A name that
+  only has names beneath it has no records, and no wildcard answers for it. `.` isn't judged, nor is a
+  name that's outside the plan's zones or that its closest zone delegates, even if it has glue.
