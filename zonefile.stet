@@ -30,6 +30,7 @@ pub type Pointer = plans.Pointer
 pub type Delegation = plans.Delegation
 
 // The values in a plan.
+pub type AddressRange = plans.AddressRange
 pub type Name = names.Name
 pub type Mailbox = mailboxes.Mailbox
 pub type Seconds = records.Seconds

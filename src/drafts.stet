@@ -8,6 +8,7 @@ import ./names { Domains, Name }
 import ./plan { Host, Plan, Zone }
 import ./pointers { derived_pointers }
 import ./problems { Problem }
+import ./ranges { Ranges }
 import ./records { Data, Record, Seconds, Soa, is_listed }
 import ./refusals
 import ./rules
@@ -42,7 +43,7 @@ pub fn assign(plan: Plan) -> Map<Name, Draft> fails Problem {
   }
 
   // Few callers hold the reverse zone for every address that they use, so the rest get no pointer.
-  _ = place(edit drafts, plan.zones, derived_pointers(plan))
+  _ = place(edit drafts, plan.zones, derived_pointers(plan, Ranges(plan.zones)))
   if place(edit drafts, plan.zones, delegation_entries(plan)) is some(name) {
     fail :no_parent_zone(name)
   }

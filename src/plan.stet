@@ -29,7 +29,13 @@ pub data Zone {
   primary: Name? = none,
   ttl: Seconds = 3600,
   timers: Timers = Timers {},
+  range: AddressRange? = none,
 }
+
+// The IPv4 addresses that a classless reverse zone holds, with both ends included. They may differ
+// only in their last number, which is an address's name in that zone. It's used only for addresses
+// whose usual reverse name is in none of the plan's zones.
+pub data AddressRange { first: Addr, last: Addr }
 
 // With `has_reverse`, each address that's in a reverse zone of the plan points back to this name.
 pub data Host { name: Name, addresses: List<Addr>, ttl: Seconds? = none, has_reverse: Bool = true }

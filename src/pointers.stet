@@ -3,9 +3,10 @@
 import ./entries { Entry }
 import ./names { Name }
 import ./plan { Alias, Plan }
+import ./ranges { Ranges }
 import ./rules
 
-pub fn derived_pointers(plan: Plan) -> List<Entry> {
+pub fn derived_pointers(plan: Plan, ranges: Ranges) -> List<Entry> {
   claim every entry in result { rules.points_to_host(plan, entry.name, entry.data) }
 
   alias_targets = agreed_targets(plan.aliases)
@@ -16,7 +17,7 @@ pub fn derived_pointers(plan: Plan) -> List<Entry> {
     if not host.has_reverse or host.name.is_wildcard() { continue }
 
     for address in host.addresses {
-      name = destination(Name.reverse_of(address), alias_targets, ends) else continue
+      name = destination(ranges.reverse_name(address), alias_targets, ends) else continue
       if overridden.has(name) { continue }
       entries.push(Entry { name, ttl: host.ttl, data: :ptr(host.name) })
     }

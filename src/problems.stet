@@ -13,6 +13,11 @@ pub type Problem =
   | mismatched_servers(Name)
   | server_without_address(Name)
   | alias_conflict(Name)
+  | range_not_ipv4(Name)
+  | backward_range(Name)
+  | range_too_wide(Name)
+  | range_name_too_long(Name)
+  | overlapping_ranges(Name, Name)
 
 pub Problem is Shown {
   fn text(self) -> Text {
@@ -27,6 +32,13 @@ pub Problem is Shown {
       :mismatched_servers(name) => "the zone {name} is delegated to servers other than its own"
       :server_without_address(name) => "the name server {name} needs a host that gives its address"
       :alias_conflict(name) => "the alias {name} shares its name with another record"
+      :range_not_ipv4(name) => "the range of the zone {name} isn't IPv4"
+      :backward_range(name) => "the range of the zone {name} runs backward"
+      :range_too_wide(name) =>
+        "the range of the zone {name} has ends that differ before the last number"
+      :range_name_too_long(name) =>
+        "the range of the zone {name} would make a name of over 253 bytes"
+      :overlapping_ranges(name, other) => "the range of the zone {name} overlaps that of {other}"
     }
   }
 }

@@ -1,7 +1,7 @@
 // What has to be true of a plan for it to be refused with each problem. None of this is compiled.
 
 import ./names { Name }
-import ./plan { Plan, Zone }
+import ./plan { AddressRange, Plan, Zone }
 import ./problems { Problem }
 import ./records { Data, Record }
 import ./rules { belongs_in, describes, encloses, has_home }
@@ -34,7 +34,38 @@ pub spec fn is_fault(problem: Problem, plan: Plan) -> Bool {
       }
     :server_without_address(server) => lacks_address(server, plan)
     :alias_conflict(name) => is_shared_with_alias(name, plan)
+    :range_not_ipv4(_)
+      | :backward_range(_)
+      | :range_too_wide(_)
+      | :range_name_too_long(_) => any zone in plan.zones {
+        zone.range is some(range) and is_range_fault(problem, zone.origin, range)
+      }
+    :overlapping_ranges(name, other) => any i, a in plan.zones {
+      any j, b in plan.zones {
+        i != j and a.origin == name and b.origin == other and overlap(a, b)
+      }
+    }
   }
+}
+
+pub spec fn is_range_fault(problem: Problem, origin: Name, range: AddressRange) -> Bool {
+  (:v4(first), :v4(last)) = (range.first, range.last) else return problem == :range_not_ipv4(origin)
+  digits = if last % 256 < 10 { 1 } else if last % 256 < 100 { 2 } else { 3 }
+  match problem {
+    :backward_range(name) => name == origin and last < first
+    :range_too_wide(name) => name == origin and first - first % 256 != last - last % 256
+    :range_name_too_long(name) => name == origin and digits + origin.absolute.size > 253
+    else => false
+  }
+}
+
+pub spec fn overlap(a: Zone, b: Zone) -> Bool {
+  any address: u32 { holds(a, address) and holds(b, address) }
+}
+
+pub spec fn holds(zone: Zone, address: u32) -> Bool {
+  zone.range is some(AddressRange { first: :v4(first), last: :v4(last) })
+    and first <= address <= last
 }
 
 pub spec fn is_delegated_to_own_servers(zone: Zone, plan: Plan) -> Bool {

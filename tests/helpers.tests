@@ -1,12 +1,18 @@
 // Short ways to write a plan and to read a file.
 
 import addr { Addr }
-import zonefile { Alias, Delegation, Host, Mailbox, Name, Plan, Snapshot, Zone, ZoneFile }
+import zonefile {
+  AddressRange, Alias, Delegation, Host, Mailbox, Name, Plan, Snapshot, Zone, ZoneFile,
+}
 
 pub fn address(text: Str) -> Addr { addr.parse(text) else panic("not an address") }
 
 pub fn zone(origin: Str, server: Str = "ns.example.net") -> Zone {
   Zone { origin: Name(origin), servers: [Name(server)], contact: Mailbox("dns@example.net") }
+}
+
+pub fn ranged_zone(origin: Str, first: Str, last: Str) -> Zone {
+  Zone { ..zone(origin), range: AddressRange { first: address(first), last: address(last) } }
 }
 
 pub fn host(name: Str, at: Str) -> Host { Host { name: Name(name), addresses: [address(at)] } }

@@ -1,7 +1,7 @@
 import addr { Addr }
 import json
 import zonefile { Host, Mailbox, Name, Plan, Snapshot, TextEntry, Zone, build }
-import ./helpers { host, zone }
+import ./helpers { host, ranged_zone, zone }
 
 const zones = `"zones": [{"origin": "Example.com", "servers": ["ns.example.net"], "contact": "dns@example.net"}]`
 
@@ -9,6 +9,12 @@ test "a plan is read with its defaults" {
   text = "\{{zones}, " + `"hosts": [{"name": "a.example.com", "addresses": ["192.0.2.1"]}]}`
   expect json.decode_strict<Plan>(text)
     == Plan { zones: [zone("example.com")], hosts: [host("a.example.com", "192.0.2.1")] }
+}
+
+test "a zone's range is read" {
+  text = `{"zones": [{"origin": "x", "servers": ["ns.example.net"], "contact": "dns@example.net",`
+    + ` "range": {"first": "192.0.2.0", "last": "192.0.2.63"}}]}`
+  expect json.decode_strict<Plan>(text).zones == [ranged_zone("x", "192.0.2.0", "192.0.2.63")]
 }
 
 test "a value that a zone file can't hold is refused as it's read" {
