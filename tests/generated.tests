@@ -4,7 +4,7 @@ import json
 import random
 import zonefile { Name, Plan, Snapshot, build }
 import ./model { line_of, model }
-import ./plans { Item, Items, plan_of }
+import ./plans { At, Item, Items, Place, Range, plan_of }
 import ./reader
 
 // Returns whether the plan was accepted.
@@ -30,6 +30,15 @@ test "a plan is built or refused as the model says" (items: Items) {
   for item in items {
     if compare_with_model(plan_of(kept + [item])) { kept.push(item) }
   }
+}
+
+// Generated plans seldom have two ranges and a host in one of them.
+test "any two ranges are used or refused as the model says" {
+  _ = compare_with_model(plan_of([
+    :classless_zone(:b, each(Range.all)),
+    :classless_zone(each(Place.classless, :in_range, :root), each(Range.all)),
+    :host(:a, [each(At.all)], none, true),
+  ]))
 }
 
 fn is_acceptable(items: [Item]) -> Bool { model(plan_of(items)).problems.is_empty() }

@@ -2,7 +2,9 @@
 
 import addr { Addr }
 import tasks
-import zonefile { Alias, Delegation, Host, MailServer, Name, Plan, Pointer, Zone, build }
+import zonefile {
+  AddressRange, Alias, Delegation, Host, MailServer, Name, Plan, Pointer, Zone, build,
+}
 import ./helpers { host, zone }
 
 // How many entries of each kind a plan has. At this size, a step for each pair of them is too many.
@@ -33,6 +35,20 @@ test "every reverse name may be an alias, of itself or of the next one" {
     aliases: List.filled_by(size, n => Alias {
       name: Name.reverse_of(nth_address(n)),
       target: Name.reverse_of(nth_address(n + step)),
+    }),
+  })
+}
+
+test "every host may have a classless zone of its own, with a narrow range or a wide one" {
+  width = each(1, 256)
+  expect_prompt_build(Plan {
+    zones: [zone("x")] + List.filled_by(size, n => Zone {
+      ..zone("range{n}"),
+      range: AddressRange { first: nth_address(n * width), last: nth_address((n + 1) * width - 1) },
+    }),
+    hosts: List.filled_by(size, n => Host {
+      name: Name("h{n}.x"),
+      addresses: [nth_address(n * width)],
     }),
   })
 }

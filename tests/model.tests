@@ -69,7 +69,7 @@ fn derived_pointers(plan: Plan) -> List<Wish> {
   var wishes = List<Wish>()
   for host in plan.hosts.filter(host => host.has_reverse and not is_wildcard(host.name)) {
     for at in host.addresses {
-      name = end_of_chain([reverse_name(at)], plan) else continue
+      name = end_of_chain([reverse_name(at, plan)], plan) else continue
       if plan.pointers.any(given => given.name == name) { continue }
       wishes.push(Wish { name, data: :ptr(host.name), ttl: host.ttl })
     }
@@ -78,7 +78,35 @@ fn derived_pointers(plan: Plan) -> List<Wish> {
   wishes
 }
 
-fn reverse_name(at: Addr) -> Name {
+fn reverse_name(at: Addr, plan: Plan) -> Name {
+  usual = usual_reverse_name(at)
+  if plan.zones.any(zone => is_at_or_below(usual, zone.origin)) { return usual }
+  holder = plan.zones.first_where(zone => held(zone).has(at)) else return usual
+  if is_wildcard(holder.origin) { usual } else { Name("{at.bytes()[3]}.{holder.origin}") }
+}
+
+// Lists the addresses in a zone's range, if it has a sound one.
+fn held(zone: Zone) -> List<Addr> {
+  range = zone.range else return []
+  (:v4(first), :v4(last)) = (range.first, range.last) else return []
+  if range_faults(zone).size > 0 { return [] }
+  List.filled_by(last - first + 1, n => Addr.v4(first + u32(n)))
+}
+
+fn range_faults(zone: Zone) -> List<Problem> {
+  range = zone.range else return []
+  first = range.first.bytes()
+  last = range.last.bytes()
+  if first.size != 4 or last.size != 4 { return [:range_not_ipv4(zone.origin)] }
+
+  var found = List<Problem>()
+  if last < first { found.push(:backward_range(zone.origin)) }
+  if first[..3] != last[..3] { found.push(:range_too_wide(zone.origin)) }
+  if "{last[3]}.{zone.origin}".size > 254 { found.push(:range_name_too_long(zone.origin)) }
+  found
+}
+
+fn usual_reverse_name(at: Addr) -> Name {
   bytes = at.bytes().reversed()
   if at is :v4(_) {
     return Name(bytes.map(byte => "{byte}.").join("") + "in-addr.arpa")
@@ -105,6 +133,15 @@ fn faults(plan: Plan) -> List<Problem> {
     given = plan.delegations.filter(it => it.name == origin)
     if given.size > 0 and Set.of(given.flat_map(it => it.servers)) != Set.of(zone.servers) {
       found.push(:mismatched_servers(origin))
+    }
+  }
+
+  for at, zone in plan.zones {
+    found += range_faults(zone)
+    for earlier in plan.zones[..at] {
+      if Set.of(held(zone)).has_any(Set.of(held(earlier))) {
+        found.push(:overlapping_ranges(zone.origin, earlier.origin))
+      }
     }
   }
 

@@ -4,7 +4,7 @@ import addr { Addr }
 import zonefile {
   Alias, Delegation, Host, MailServer, Name, Plan, Pointer, Service, TextEntry, Timers, Zone,
 }
-import ./helpers { address, host, zone }
+import ./helpers { address, host, ranged_zone, zone }
 
 // Every plan has the zones x, 0.192.in-addr.arpa and ip6.arpa.
 pub table Place | text: Str {
@@ -22,17 +22,30 @@ pub table Place | text: Str {
   ten           | "10.2.0.192.in-addr.arpa"
   classless     | "0/26.2.0.192.in-addr.arpa"
   in_classless  | "9.0/26.2.0.192.in-addr.arpa"
+  in_range      | "1.b.x"
   outside       | "y"
   root          | "."
 }
 
-// Only the root zone can hold the pointer of the last one.
+// Only the root zone, or a zone with a range, can hold the pointers of the last two.
 pub table At | text: Str {
   nine       | "192.0.2.9"
   ten        | "192.0.2.10"
   six        | "2001:db8::1f"
   mapped     | "::ffff:192.0.2.9"
   foreign    | "198.51.100.1"
+  far        | "198.51.100.200"
+}
+
+pub table Range | first: Str       | last: Str {
+  low           | "198.51.100.0"   | "198.51.100.1"
+  high          | "198.51.100.2"   | "198.51.100.200"
+  overlapping   | "198.51.100.1"   | "198.51.100.199"
+  next_block    | "198.51.101.0"   | "198.51.101.255"
+  covered       | "192.0.2.9"      | "192.0.2.9"
+  backward      | "198.51.100.1"   | "198.51.100.0"
+  wide          | "198.51.100.255" | "198.51.101.0"
+  mixed         | "198.51.100.0"   | "::ffff:198.51.100.1"
 }
 
 // The first two are outside every zone but the root.
@@ -51,6 +64,7 @@ pub type Few<T> = List<T> where it.size <= 2
 pub type Item =
   | child_zone(Place, servers: Few<Server>, primary: Server?, ttl: Ttl)
   | root_zone
+  | classless_zone(Place, Range)
   | delegate(Place, servers: Few<Server>, ttl: Ttl?)
   | host(Place, addresses: Few<At>, ttl: Ttl?, has_reverse: Bool)
   | alias(Place, target: Place, ttl: Ttl?)
@@ -97,6 +111,7 @@ fn add(edit plan: Plan, item: Item) {
       plan.zones.push(Zone { ..zone("."), servers: names_of([:second, :first]) })
       plan.hosts.extend([host("ns.example.net", "203.0.113.1"), host("ns.example.com", "::1")])
     }
+    :classless_zone(at, range) => plan.zones.push(ranged_zone(at.text, range.first, range.last))
     :delegate(at, servers, ttl) =>
       plan.delegations.push(Delegation { name: at.full_name(), servers: names_of(servers), ttl })
     :host(at, addresses, ttl, has_reverse) => plan.hosts.push(Host {
