@@ -16,6 +16,7 @@ import ./src/records
 import ./src/refusals
 import ./src/rules
 import ./src/serials
+import ./src/warnings
 import ./src/zone_files
 
 // What a caller describes.
@@ -47,6 +48,10 @@ pub type Kind = records.Kind
 pub type Soa = records.Soa
 pub type Mx = records.Mx
 pub type Srv = records.Srv
+
+// What `find_warnings` returns.
+pub type Warning = warnings.Warning
+pub type Reason = warnings.Reason
 
 // Failures.
 pub type Problem = problems.Problem
@@ -130,6 +135,10 @@ pub fn build(plan: Plan, previous: [Snapshot]) -> (List<ZoneFile>, List<Hidden>)
 
   (files, hidden)
 }
+
+// Returns a warning for each fault in the published records, such as an alias that leads nowhere.
+// Pass all of one build's files, since a target is only judged if its zone is among them.
+pub fn find_warnings(files: [ZoneFile]) -> List<Warning> { warnings.find(files) }
 
 // Whether the file's serial and `is_changed` are right for what was last published for its zone.
 spec fn follows(file: ZoneFile, previous: [Snapshot]) -> Bool {

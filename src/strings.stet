@@ -1,6 +1,6 @@
 // Text values, and how a zone file divides and quotes them.
 
-const max_string_size = 255
+pub const max_string_size = 255
 
 // A record's data has at most 65,535 bytes, and each of these 256 strings spends one on its length.
 pub const max_text_size = 65_279

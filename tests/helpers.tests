@@ -2,7 +2,7 @@
 
 import addr { Addr }
 import zonefile {
-  AddressRange, Alias, Delegation, Host, Mailbox, Name, Plan, Snapshot, Zone, ZoneFile,
+  AddressRange, Alias, Delegation, Host, Mailbox, Name, Plan, Snapshot, Warning, Zone, ZoneFile,
 }
 
 pub fn address(text: Str) -> Addr { addr.parse(text) else panic("not an address") }
@@ -26,6 +26,10 @@ pub fn delegation(name: Str, server: Str) -> Delegation {
 // Returns the lines after $ORIGIN and the SOA record, with single spaces between their fields.
 pub fn lines(file: ZoneFile) -> List<Text> {
   file.text().lines()[2..].map(line => line.words().list().join(" "))
+}
+
+pub fn warnings_of(plan: Plan) -> List<Warning> {
+  zonefile.find_warnings(zonefile.build(plan, []).0)
 }
 
 // Returns the message with which a plan is refused.

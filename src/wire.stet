@@ -1,0 +1,44 @@
+// How many bytes records take in a DNS message, without compression (RFC 1035, section 4.1).
+
+import ./names { Name }
+import ./records { Data, Kind, Record }
+import ./strings
+
+const max_message_size = 65_535
+
+// The message's header, and the question's type and class.
+const message_overhead = 16
+
+// A record's type, class, TTL and length, and two bytes that refer to the question's name.
+const record_overhead = 12
+
+// Returns the name and type of each set of records that no message can hold.
+pub fn oversized_sets(contents: [Record]) -> List<(Name, Kind)> {
+  var sizes = Map<(Name, Kind), i128>()
+  for record in contents {
+    key = (record.name, record.data.kind())
+    sizes.get_or_insert(key, message_overhead + name_size(record.name)) += record_overhead
+      + data_size(record.data)
+  }
+
+  sizes.filter_map((key, size) => if size > max_message_size { key } else { none })
+}
+
+// Each dot stands for a label's length, and the root's empty label adds one more.
+fn name_size(name: Name) -> Int {
+  if name.is_root() { 1 } else { name.absolute.size + 1 }
+}
+
+fn data_size(data: Data) -> Int {
+  match data {
+    :soa(soa) =>
+      name_size(soa.primary) + 1 + soa.contact.user.size + name_size(soa.contact.domain) + 20
+    :ns(target) | :cname(target) | :ptr(target) => name_size(target)
+    :address(:v4(_)) => 4
+    :address(:v6(_, _)) => 16
+    :mx(mx) => 2 + name_size(mx.server)
+    :srv(srv) => 6 + name_size(srv.target)
+    // Each string has a byte for its length, and an empty value still needs one string.
+    :txt(value) => value.size + max(value.size.ceil_div(strings.max_string_size), 1)
+  }
+}
