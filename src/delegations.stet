@@ -191,7 +191,7 @@ pub spec fn is_needed(server: Name, origin: Name, contents: [Record]) -> Bool {
   }
 }
 
-fn delegates(record: Record, origin: Name) -> Bool {
+pub fn delegates(record: Record, origin: Name) -> Bool {
   record.data is :ns(_) and record.name != origin
 }
 

@@ -100,6 +100,30 @@ pub fn Name.is_within(self, domain: Name) -> Bool {
     or (@absolute.ends_with(domain.absolute) and (start == 0 or @absolute[start - 1] == '.'))
 }
 
+// Returns the name without its first label, or none for the root.
+internal fn Name.parent(self) -> Name? {
+  if @is_root() { return none }
+
+  start = @absolute.find_or_end('.') + 1
+  Name { absolute: if start < @absolute.size { @absolute[start..] } else { "." } }
+}
+
+// Returns the text of each domain that this name is within. They're borrowed, since an IPv6
+// address's reverse name has 35 of them.
+internal fn Name.enclosing_domains(self) -> List<Str> {
+  var domains: List<Str> = [".", @absolute]
+  for start in 1..@absolute.size {
+    if @absolute[start - 1] == '.' { domains.push(@absolute[start..]) }
+  }
+
+  domains
+}
+
+// Returns the text of the wildcard that's just beneath this name.
+internal fn Name.wildcard_text(self) -> Text {
+  if @is_root() { "*." } else { "*." + @absolute }
+}
+
 // Returns the name as it's written in the file of the zone `origin`.
 pub fn Name.relative_to(self, origin: Name) -> Str {
   claim expanded(result, origin.absolute) == @absolute

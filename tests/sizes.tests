@@ -20,8 +20,8 @@ test "a text that no message can hold gets a warning" {
   found = warnings_of(plan_with_texts("example.com", [65_239]))
   expect found == [too_large("example.com", "example.com", :txt)]
   expect "{found[0]}"
-    == "the TXT records of example.com. in example.com. can't be served: "
-      + "they need over 65,535 bytes, which no DNS message can hold"
+    == "the TXT records of example.com. in example.com. "
+      + "need over 65,535 bytes, which no DNS message can hold"
 }
 
 test "each string of a text counts, and a repeat doesn't" {

@@ -1,0 +1,105 @@
+import zonefile { Kind, MailServer, Name, Plan, Pointer, Reason, Service, TextEntry, Warning, Zone }
+import ./helpers { alias, delegation, host, warnings_of, zone }
+
+fn warning(origin: Str, name: Str, kind: Kind, target: Str, reason: Reason) -> Warning {
+  Warning { zone: Name(origin), name: Name(name), kind, target: Name(target), reason }
+}
+
+fn mail(domain: Str, server: Str) -> MailServer {
+  MailServer { domain: Name(domain), server: Name(server) }
+}
+
+fn text(name: Str) -> TextEntry { TextEntry { name: Name(name), value: "hello" } }
+
+test "a server that's an alias or has no address gets a warning" {
+  var plan = Plan {
+    zones: [zone("example.com"), zone("example.org", server: "ns1.example.com")],
+    hosts: [host("web.example.com", "192.0.2.1")],
+    aliases: [alias("mail.example.com", "web.example.com")],
+    delegations: [delegation("lab.example.com", "ns.example.net")],
+    mail_servers: [
+      mail("example.com", "mail.example.com"),
+      mail("example.com", "mx.lab.example.com"),
+    ],
+    services: [Service { name: Name("_sip._tcp.example.com"), target: Name("."), port: 5060 }],
+  }
+
+  mx = warning("example.com", "example.com", :mx, "mail.example.com", :target_is_alias)
+  ns = warning("example.org", "example.org", :ns, "ns1.example.com", :target_without_address)
+  expect warnings_of(plan) == [mx, ns]
+  expect "{mx}"
+    == "the MX record of example.com. in example.com. has the target mail.example.com., which is an alias"
+  expect "{ns}"
+    == "the NS record of example.org. in example.org. has the target ns1.example.com., which has no address"
+
+  plan.hosts.push(host("*.example.com", "192.0.2.2"))
+  expect warnings_of(plan) == [mx]
+  plan.texts.push(text("ns1.example.com"))
+  expect warnings_of(plan) == [mx, ns]
+}
+
+// Returns why a service with this target gets a warning, if it does.
+fn judge(take plan: Plan, target: Str) -> Reason? {
+  plan.services = [Service { name: plan.zones[0].origin, target: Name(target), port: 1 }]
+  warnings_of(plan).first_where(found => found.kind == :srv)?.reason
+}
+
+// This follows the example in RFC 4592, section 2.2.1.
+test "a wildcard answers only beneath the closest name that exists" {
+  plan = Plan {
+    zones: [zone("x")],
+    hosts: [host("*.x", "::1"), host("host1.x", "192.0.2.1")],
+    aliases: [alias("*.aliased.x", "host1.x")],
+    texts: [text("_ssh._tcp.host1.x"), text("_ssh._tcp.host2.x"), text("*.texts.x")],
+  }
+
+  expect judge(plan, each("host1.x", "host3.x", "foo.bar.x", "*.x", "*.bar.x", "1host2.x")) is none
+  expect judge(plan, each("a.aliased.x", "a.b.aliased.x")) == :target_is_alias
+  for target in ["x", "host2.x", "a.host1.x", "_telnet._tcp.host1.x", "aliased.x", "a.texts.x"] {
+    expect judge(plan, target) == :target_without_address
+  }
+}
+
+test "a wildcard doesn't answer in a zone beneath its own" {
+  plan = Plan { zones: [zone("x"), zone("a.b.x")], hosts: [host("*.x", "::1")] }
+  expect judge(plan, each("b.x", "a.b.x", "c.a.b.x")) == :target_without_address
+}
+
+test "the root zone's names are judged, but not the root" {
+  var plan = Plan { zones: [zone(".")], hosts: [host("ns.example.net", "::1")] }
+  expect judge(plan, ".") is none
+  expect judge(plan, "a.org") == :target_without_address
+  plan.hosts.push(host("*", "::1"))
+  expect judge(plan, "a.org") is none
+  expect judge(plan, "a.net") == :target_without_address
+}
+
+test "a name that's delegated away isn't judged, unless it's in a zone of the plan" {
+  plan = Plan {
+    zones: [zone("x"), zone("ours.lab.x")],
+    aliases: [alias("hidden.lab.x", "x"), alias("*.x", "x")],
+    delegations: [delegation("lab.x", "ns.example.net")],
+  }
+
+  expect judge(plan, each("lab.x", "a.lab.x", "hidden.lab.x", "y")) is none
+  expect judge(plan, "a.ours.lab.x") == :target_without_address
+}
+
+test "an NS record is judged in each zone that publishes it" {
+  plan = Plan { zones: [zone("x"), zone("a.x", server: "ns.y"), zone("y")] }
+  expect warnings_of(plan) == [
+    warning("x", "a.x", :ns, "ns.y", :target_without_address),
+    warning("a.x", "a.x", :ns, "ns.y", :target_without_address),
+  ]
+}
+
+test "hidden records, pointers and primary servers aren't judged" {
+  plan = Plan {
+    zones: [Zone { ..zone("x"), primary: Name("missing.x") }],
+    mail_servers: [mail("lab.x", "missing.x")],
+    pointers: [Pointer { name: Name("x"), target: Name("missing.x") }],
+    delegations: [delegation("lab.x", "ns.example.net"), delegation("a.lab.x", "missing.x")],
+  }
+
+  expect warnings_of(plan) == []
+}
