@@ -48,9 +48,13 @@ fn main() -> u8 {
   line_count = files.sum(file => file.text().count("\n"))
   Console.print("{line_count} lines in {files.size} files took {Clock.monotonic() - started}")
 
+  warnings = zonefile.find_warnings(files)
+  Console.print("with warnings, it took {Clock.monotonic() - started}")
+
   (rebuilt, _) = zonefile.build(plan, files.map(file => file.snapshot))
   is_right = line_count == 3 * files.size + 5 * host_count + delegation_count
     and hidden.is_empty()
+    and warnings.is_empty()
     and rebuilt.all(file => not file.is_changed)
   if is_right { 0 } else { 1 }
 }

@@ -2,10 +2,11 @@
 
 import json
 import random
-import zonefile { Name, Plan, Snapshot, build }
+import zonefile { Name, Plan, Snapshot, build, find_warnings }
 import ./model { line_of, model }
 import ./plans { At, Item, Items, Place, Range, plan_of }
 import ./reader
+import ./warning_model { target_warnings }
 
 // Returns whether the plan was accepted.
 fn compare_with_model(plan: Plan) -> Bool {
@@ -19,6 +20,7 @@ fn compare_with_model(plan: Plan) -> Bool {
   loaded = files.map(file => reader.load(file.text()))
   expect loaded.map(zone => (zone.origin, zone.lines)) == expected.files
   expect hidden == expected.hidden
+  expect find_warnings(files) == target_warnings(loaded)
 
   // The proofs are about snapshots, so a file has to say just what its snapshot does.
   expect loaded.map(zone => zone.lines) == files.map(file => file.snapshot.records.map(line_of))
@@ -39,6 +41,24 @@ test "any two ranges are used or refused as the model says" {
     :classless_zone(each(Place.classless, :in_range, :root), each(Range.all)),
     :host(:a, [each(At.all)], none, true),
   ]))
+}
+
+// Generated plans seldom have a long chain of aliases, so this tries all the ways to link three.
+test "any three aliases get the warnings that the model says" {
+  var items: List<Item> = [
+    :mail(:top, [(:low, :a), (:low, :deep)], none),
+    each(
+      Item.host(:deep, [:nine], none, true),
+      :alias(:top_wildcard, :b, none),
+      :delegate(:b, [:first], none),
+    ),
+  ]
+
+  for name in [Place.a, :in_b, :nine] {
+    items.push(:alias(name, each(Place.a, :b, :in_a, :in_b, :nine, :outside), none))
+  }
+
+  expect compare_with_model(plan_of(items))
 }
 
 fn is_acceptable(items: [Item]) -> Bool { model(plan_of(items)).problems.is_empty() }

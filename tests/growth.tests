@@ -1,11 +1,12 @@
-// A build's work has to grow in step with its plan.
+// The work of a build and its warnings has to grow in step with its plan.
 
 import addr { Addr }
 import tasks
 import zonefile {
   AddressRange, Alias, Delegation, Host, MailServer, Name, Plan, Pointer, Zone, build,
+  find_warnings,
 }
-import ./helpers { host, zone }
+import ./helpers { alias, host, zone }
 
 // How many entries of each kind a plan has. At this size, a step for each pair of them is too many.
 const size = 2000
@@ -14,7 +15,8 @@ const size = 2000
 fn expect_prompt_build(plan: Plan) {
   limits = tasks.Limits { cpu: :total(24us * size), memory: 10_000 * size }
   expect tasks.isolated(limits, () => {
-    _ = build(plan, []) catch _ {}  // A refusal has to be prompt too.
+    (files, _) = build(plan, []) catch _ { return }  // A refusal has to be prompt too.
+    _ = find_warnings(files)
   }) succeeds
 }
 
@@ -50,6 +52,14 @@ test "every host may have a classless zone of its own, with a narrow range or a 
       name: Name("h{n}.x"),
       addresses: [nth_address(n * width)],
     }),
+  })
+}
+
+test "a chain of aliases may run through a wildcard at every step" {
+  loop_size = each(size, size + 1)
+  expect_prompt_build(Plan {
+    zones: [zone("x")],
+    aliases: List.filled_by(size, n => alias("*.w{n}.x", "any.w{(n + 1) % loop_size}.x")),
   })
 }
 

@@ -17,6 +17,7 @@ pub table Place | text: Str {
   in_b          | "a.b.x"
   deep          | "x.b.a.x"
   wildcard      | "*.a.x"
+  top_wildcard  | "*.x"
   subnet        | "2.0.192.in-addr.arpa"
   nine          | "9.2.0.192.in-addr.arpa"
   ten           | "10.2.0.192.in-addr.arpa"

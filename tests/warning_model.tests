@@ -1,0 +1,72 @@
+// A slow, plain model of the warnings about targets, from NOTES.md. It sees only the files' text,
+// as the reader loads it.
+
+import zonefile { Kind, Name, Reason, Warning }
+import ./reader { Line, Loaded }
+
+pub fn target_warnings(zones: [Loaded]) -> List<Warning> {
+  var found = List<Warning>()
+  for zone in zones {
+    for line in zone.lines {
+      target = line.value.words().list().last() else continue
+      reason = match line.kind {
+        "CNAME" => chain_fault(line.name, [target], zones)
+        "NS" | "MX" | "SRV" => server_fault(target, zones)
+        else => none
+      }
+
+      found.push(Warning {
+        reason: reason else continue,
+        zone: Name(zone.origin),
+        name: Name(line.name),
+        kind: Kind.from_name(line.kind.lower_ascii()) else panic("not a type"),
+        target: Name(target),
+      })
+    }
+  }
+
+  found
+}
+
+fn chain_fault(alias: Str, chain: [Text], zones: [Loaded]) -> Reason? {
+  lines = try resolve(try chain.last(), zones)
+  if lines.is_empty() and not ancestry(alias).has("arpa.") { return :dead_end }
+  next = try lines.first_where(line => line.kind == "CNAME")?.value
+  if chain.has(next) { :circle } else { chain_fault(alias, chain + [next], zones) }
+}
+
+fn server_fault(server: Str, zones: [Loaded]) -> Reason? {
+  kinds = (try resolve(server, zones)).map(line => line.kind)
+  if kinds.has("CNAME") { return :target_is_alias }
+  if kinds.has("A") or kinds.has("AAAA") { none } else { :target_without_address }
+}
+
+// Returns the name and those above it, from the top down, with the root as "".
+fn ancestry(name: Str) -> List<Text> {
+  var names: List<Text> = [""]
+  for label in reverse name.split('.').filter(label => label != "") {
+    names.push("{label}.{names[names.size - 1]}")
+  }
+
+  names
+}
+
+// Walks down from a zone's origin a label at a time, as in RFC 1034, section 4.3.2. Returns none if
+// the name isn't to be judged.
+fn resolve(name: Str, zones: [Loaded]) -> List<Line>? {
+  if name == "." { return none }
+
+  path = ancestry(name)
+  zone = try zones
+    .filter(zone => zone.origin == "." or path.has(zone.origin))
+    .max_by(zone => zone.origin.size)
+  for depth in ancestry(zone.origin).size..path.size {
+    if not zone.lines.any(line => ancestry(line.name).has(path[depth])) {
+      return zone.lines.filter(line => line.name == "*.{path[depth - 1]}")
+    }
+
+    if zone.lines.any(line => line.name == path[depth] and line.kind == "NS") { return none }
+  }
+
+  zone.lines.filter(line => line.name == name)
+}
