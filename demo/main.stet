@@ -35,6 +35,7 @@ fn publish(plan: Plan, folder: Path) {
   (files, hidden) = zonefile.build(plan, previous)
   check_snapshots(files, previous, Set.of(names))
   for report in hidden { io.print_error("warning: {report}") }
+  for warning in zonefile.find_warnings(files) { io.print_error("warning: {warning}") }
 
   for file in files {
     // The snapshot is saved first, so that a crash can't forget a serial that has been served. The

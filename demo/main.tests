@@ -1,7 +1,8 @@
 import sim
 import system { FakeDisk }
 import tasks
-import zonefile { Mailbox, Name, TextEntry, Zone }
+import unix { Stderr }
+import zonefile { Alias, Mailbox, Name, TextEntry, Zone }
 
 with Fs, Disk, FileInfo, FileControl = FakeDisk.new()
 
@@ -30,6 +31,17 @@ test "the serial carries over from one run to the next" {
   publish(Plan { zones: [] }, "zones")
   publish(plan_saying("b"), "zones")
   expect served_serial() == 2
+}
+
+test "a warning is printed on every run, and the zone is still published" {
+  var plan = plan_saying("a")
+  plan.aliases = [Alias { name: Name("www.example.com"), target: Name("wbe.example.com") }]
+  publish(plan, "zones")
+  publish(plan, "zones")
+  warning = "warning: the CNAME record of www.example.com. in example.com. has the target "
+    + "wbe.example.com., which leads to a name with no records\n"
+  expect Stderr.write.calls.flat_map(call => call.args.bytes) == warning.repeat(2).bytes
+  expect served_serial() == 1
 }
 
 test "runs at the same time each get a serial of their own" {
