@@ -99,3 +99,42 @@ test "the served serial advances just when its file changes, even if a snapshot 
     expect io.read_text("zones/example.com.zone") == text or served_serial() == serial + 1
   }
 }
+
+// Returns a name of `size` bytes, not counting its final dot.
+fn name_of_size(size: Size) -> Name {
+  require size >= 1
+
+  full_labels = (size - 1) / 64
+  rest = size - 64 * full_labels
+  Name(
+    "{"a".repeat(63)}.".repeat(full_labels)
+      + if rest == 64 { "a".repeat(62) + ".a" } else { "a".repeat(rest) }
+  )
+}
+
+fn plan_of_zones(origins: [Name]) -> Plan {
+  zone = plan_saying("").zones[0]
+  Plan { zones: origins.map(origin => Zone { ..zone, origin }) }
+}
+
+fn zone_file_names() -> List<Text> {
+  io.list_names("zones").filter(name => name.contains(".zone"))
+}
+
+// Returns the message with which the demo refuses a plan, if it does.
+fn refusal(plan: Plan) -> Text? {
+  io.make_folders("zones")
+  publish(plan, "zones") catch failure { return "{failure}" }
+  none
+}
+
+test "a zone whose name is too long for a file is refused before any is written" {
+  long = name_of_size(246)
+  message = refusal(plan_of_zones([Name("example.com"), long, Name("example.org")]))
+  expect zone_file_names() == []
+  expect message == "the zone {long} has a name of over 245 bytes, which is too long for its files"
+
+  expect refusal(plan_of_zones([Name("example.com"), name_of_size(245), Name("example.org")]))
+    is none
+  expect zone_file_names().size == 6
+}
