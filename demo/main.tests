@@ -138,3 +138,14 @@ test "a zone whose name is too long for a file is refused before any is written"
     is none
   expect zone_file_names().size == 6
 }
+
+test "the demo publishes all of a plan's zones or none, whatever their names" {
+  var origins: List<Name> = [Name("example.com"), Name("example.org")]
+  origins.insert(
+    each(0, 2),
+    each(name_of_size(each(1..=253)), Name(each("0/26.x", "-", "zone.json"))),
+  )
+  is_published = refusal(plan_of_zones(origins)) is none
+  expect zone_file_names().size == if is_published { 2 * origins.size } else { 0 }
+  expect is_published == origins.all(origin => origin.absolute.trim_suffix(".").size <= 245)
+}
