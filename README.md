@@ -70,7 +70,8 @@ run saved the snapshot and then failed to publish, the next run calls the zone u
 ## The demo
 demo/main.stet publishes a JSON plan to a folder, and keeps the snapshots there. Run it twice, and
 then edit the plan, to see which serials move. It writes nothing if it would replace a zone file
-that has no snapshot.
+that has no snapshot, or if a zone's name has over 245 bytes (without its final dot), since its
+snapshot's file name would then have over 255.
 
     stet build demo/main.stet
     tmp/main demo/plan.json tmp/zones

@@ -6,7 +6,18 @@
 import io
 import json
 import system
-import zonefile { Plan, Snapshot, ZoneFile }
+import zonefile { Name, Plan, Snapshot, ZoneFile }
+
+// Most disks allow 255 bytes in a file's name, and a snapshot's adds ".zone.json" to its zone's.
+const max_zone_name_size = 245
+
+data LongZoneName { origin: Name }
+
+LongZoneName is Shown {
+  fn text(self) -> Text {
+    "the zone {@origin} has a name of over {max_zone_name_size} bytes, which is too long for its files"
+  }
+}
 
 // A zone file that the demo didn't write, or whose snapshot has been lost.
 data NoSnapshot { file_name: Text }
@@ -25,6 +36,7 @@ fn main() -> u8 {
 }
 
 fn publish(plan: Plan, folder: Path) {
+  check_name_sizes(plan)
   io.make_folders(folder)
   _lock = io.lock("{folder}/")  // Two runs at once could give one serial to different contents.
   names = io.list_names(folder)
@@ -47,6 +59,14 @@ fn publish(plan: Plan, folder: Path) {
     io.save("{folder}/{file.file_name()}", file.text())
     state = if file.is_changed { "changed" } else { "unchanged" }
     Console.print("{file.file_name()}: serial {file.snapshot.serial}, {state}")
+  }
+}
+
+fn check_name_sizes(plan: Plan) {
+  for zone in plan.zones {
+    if zone.origin.absolute.trim_suffix(".").size > max_zone_name_size {
+      fail LongZoneName { origin: zone.origin }
+    }
   }
 }
 
