@@ -10,6 +10,7 @@ import ./writer
 // `is_changed` is true if the zone is new or its serial has advanced.
 pub type ZoneFile { pub readonly snapshot: Snapshot, pub readonly is_changed: Bool }
   claim aliases_stand_alone(@snapshot.records)
+  claim has_soa(@snapshot.origin, @snapshot.records)
 
 ZoneFile is Equal
 
@@ -41,6 +42,10 @@ pub fn ZoneFile.text(self) -> Text { writer.zone_text(@snapshot) }
 pub fn ZoneFile.file_name(self) -> Text {
   origin = @snapshot.origin
   if origin.is_root() { "@.zone" } else { origin.absolute.replace("/", "+") + "zone" }
+}
+
+pub spec fn has_soa(origin: Name, contents: [Record]) -> Bool {
+  any record in contents { record.name == origin and record.data is :soa(_) }
 }
 
 pub spec fn aliases_stand_alone(contents: [Record]) -> Bool {

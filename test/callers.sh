@@ -27,3 +27,10 @@ END
 }
 
 expect_refused 'ZoneFile(Name("example.com"), [], none)' 'new'
+expect_refused 'ZoneFile { snapshot: panic(""), is_changed: true }' 'private-field'
+
+# Of all that a caller can reach, only `build` returns a ZoneFile, and nothing changes one.
+makers=$(stet doc zonefile.stet --quiet \
+  | grep -E -e '-> .*\bZoneFile\b' -e 'edit [a-z_]+: [^,]*\bZoneFile\b' -e 'ZoneFile\.[a-z_]+\(edit ' \
+  | sed 's/(.*//')
+[ "$makers" = 'pub fn build' ] || fail "a caller can get a ZoneFile from: $makers"
