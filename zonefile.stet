@@ -2,7 +2,7 @@
 
 pub module
 
-part proofs/refusing
+part proofs/refusing, proofs/soa
 
 must only panic explicitly
 
@@ -129,7 +129,9 @@ pub fn build(plan: Plan, previous: [Snapshot]) -> (List<ZoneFile>, List<Hidden>)
     proof missing_glue_is_a_fault(plan, zone, draft)
     outcome = delegations.apply(origin, draft.records, draft.server_addresses)
     proof conflict_is_a_fault(plan, zone, draft, outcome.published)
-    files.push(ZoneFile(origin, outcome.published, last_published.get(origin)))
+    prove rules.has_all_glue(origin, plan, outcome.published)
+    proof soa_is_published(plan, zone, draft.records, outcome.published)
+    files.push(zone_files.finish(origin, outcome.published, last_published.get(origin)))
     hidden.append(outcome.hidden)
   }
 

@@ -36,6 +36,9 @@ pub fn assign(plan: Plan) -> Map<Name, Draft> fails Problem {
   }
 
   claim if succeeds { rules.has_homes(plan) }
+  claim if succeeds {
+    every zone in plan.zones { zone.servers.size > 0 }
+  }
 
   var drafts = start_drafts(plan)
   if place(edit drafts, plan.zones, described_entries(plan)) is some(name) {
@@ -91,6 +94,10 @@ fn start_drafts(plan: Plan) -> Map<Name, Draft> fails Problem {
     every zone in plan.zones {
       result.has(zone.origin) and is_start_of(zone, result[zone.origin].records)
     }
+  }
+
+  claim if succeeds {
+    every zone in plan.zones { zone.servers.size > 0 }
   }
 
   var drafts = Map<Name, Draft>()

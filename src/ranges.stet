@@ -4,6 +4,7 @@ import addr { Addr }
 import ./names { Domains, Name }
 import ./plan { AddressRange, Zone }
 import ./problems { Problem }
+import ./refusals
 
 // A zone's range, once it's checked.
 data Span { origin: Name, first: u32, last: u32 }
@@ -13,12 +14,21 @@ data Span { origin: Name, first: u32, last: u32 }
 pub type Ranges { origins: Domains, by_block: Map<u32, List<Span>> }
 
 pub fn Ranges.new(zones: [Zone]) -> Ranges fails Problem {
+  claim if fails problem { refusals.is_range_fault(problem, zones) }
+
   var by_block = Map<u32, List<Span>>()
-  for zone in zones {
+  for at, zone in zones {
+    invariant every _, spans in by_block {
+      every span in spans {
+        any i in 0..at { is_span_of(span, zones[i]) }
+      }
+    }
+
     range = zone.range else continue
     span = check_range(zone.origin, range)
     edit neighbors = by_block.get_or_insert(span.first / 256, [])
     if neighbors.first_where(it => it.first <= span.last and span.first <= it.last) is some(other) {
+      prove refusals.holds(zone, max(span.first, other.first))
       fail :overlapping_ranges(zone.origin, other.origin)
     }
 
@@ -28,7 +38,15 @@ pub fn Ranges.new(zones: [Zone]) -> Ranges fails Problem {
   Ranges { origins: Domains(zones.map(zone => zone.origin)), by_block }
 }
 
+spec fn is_span_of(span: Span, zone: Zone) -> Bool {
+  span.origin == zone.origin
+    and span.first <= span.last
+    and zone.range == AddressRange { first: :v4(span.first), last: :v4(span.last) }
+}
+
 fn check_range(origin: Name, range: AddressRange) -> Span fails Problem {
+  claim if fails problem { refusals.is_malformed(problem, origin, range) }
+
   (:v4(first), :v4(last)) = (range.first, range.last) else fail :range_not_ipv4(origin)
   if first > last { fail :backward_range(origin) }
   if first / 256 != last / 256 { fail :range_too_wide(origin) }

@@ -37,18 +37,26 @@ pub spec fn is_fault(problem: Problem, plan: Plan) -> Bool {
     :range_not_ipv4(_)
       | :backward_range(_)
       | :range_too_wide(_)
-      | :range_name_too_long(_) => any zone in plan.zones {
-        zone.range is some(range) and is_range_fault(problem, zone.origin, range)
-      }
-    :overlapping_ranges(name, other) => any i, a in plan.zones {
-      any j, b in plan.zones {
+      | :range_name_too_long(_)
+      | :overlapping_ranges(_, _) => is_range_fault(problem, plan.zones)
+  }
+}
+
+pub spec fn is_range_fault(problem: Problem, zones: [Zone]) -> Bool {
+  if problem is :overlapping_ranges(name, other) {
+    any i, a in zones {
+      any j, b in zones {
         i != j and a.origin == name and b.origin == other and overlap(a, b)
       }
+    }
+  } else {
+    any zone in zones {
+      zone.range is some(range) and is_malformed(problem, zone.origin, range)
     }
   }
 }
 
-pub spec fn is_range_fault(problem: Problem, origin: Name, range: AddressRange) -> Bool {
+pub spec fn is_malformed(problem: Problem, origin: Name, range: AddressRange) -> Bool {
   (:v4(first), :v4(last)) = (range.first, range.last) else return problem == :range_not_ipv4(origin)
   digits = if last % 256 < 10 { 1 } else if last % 256 < 100 { 2 } else { 3 }
   match problem {

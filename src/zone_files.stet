@@ -1,4 +1,4 @@
-// A finished zone. Only this module can make one, so its claim holds for every file that's
+// A finished zone. Only this module can make one, so its claims hold for every file that's
 // returned.
 
 import ./names { Name }
@@ -14,8 +14,11 @@ pub type ZoneFile { pub readonly snapshot: Snapshot, pub readonly is_changed: Bo
 
 ZoneFile is Equal
 
-pub fn ZoneFile.new(origin: Name, take contents: List<Record>, previous: read Snapshot?) -> ZoneFile
+// This mustn't be a method such as `ZoneFile.new`, since callers can use all of the type's `pub`
+// ones.
+pub fn finish(origin: Name, take contents: List<Record>, previous: read Snapshot?) -> ZoneFile
     fails Problem {
+  proved require has_soa(origin, contents)
   claim fails == not aliases_stand_alone(old contents)
   claim if fails problem {
     problem is :alias_conflict(name) and has_conflict_at(name, old contents)

@@ -26,7 +26,7 @@ END
   echo "$said" | grep -q "$2" || fail "$1 is refused for another reason: $said"
 }
 
-expect_refused 'ZoneFile(Name("example.com"), [], none)' 'new'
+expect_refused 'ZoneFile(Name("example.com"), [], none)' 'arg-count'
 expect_refused 'ZoneFile { snapshot: panic(""), is_changed: true }' 'private-field'
 
 # Of all that a caller can reach, only `build` returns a ZoneFile, and nothing changes one.
