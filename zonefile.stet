@@ -8,6 +8,8 @@ must only panic explicitly
 
 import ./src/delegations
 import ./src/drafts
+import ./src/faults
+import ./src/lookups
 import ./src/mailboxes
 import ./src/names
 import ./src/plan as plans
@@ -71,6 +73,9 @@ pub fn build(plan: Plan, previous: [Snapshot]) -> (List<ZoneFile>, List<Hidden>)
   claim if succeeds {
     every file in result.0 { follows(file, previous) }
   }
+
+  // `find_warnings` relies on this.
+  claim if succeeds { lookups.are_distinct(result.0) }
 
   // No record is lost silently. It's in its closest zone's file, or it's reported.
   claim if succeeds { rules.has_homes(plan) }
@@ -140,7 +145,16 @@ pub fn build(plan: Plan, previous: [Snapshot]) -> (List<ZoneFile>, List<Hidden>)
 
 // Returns a warning for each fault in the published records, such as an alias that leads nowhere.
 // Pass all of one build's files, since a target is only judged if its zone is among them.
-pub fn find_warnings(files: [ZoneFile]) -> List<Warning> { warnings.find(files) }
+pub fn find_warnings(files: [ZoneFile]) -> List<Warning> {
+  // Each warning is true of the files, and each true one is given.
+  claim if lookups.are_distinct(files) {
+    every warning: Warning { result.has(warning) == faults.is_true(warning, files) }
+  }
+
+  claim terminates
+
+  warnings.find(files)
+}
 
 // Whether the file's serial and `is_changed` are right for what was last published for its zone.
 spec fn follows(file: ZoneFile, previous: [Snapshot]) -> Bool {

@@ -12,6 +12,8 @@ pub fn destination(take name: Name, targets: Map<Name, Name>, ends: Map<Name, Na
 pub fn chain_ends(targets: Map<Name, Name>) -> Map<Name, Name> {
   claim every _, end in result { not targets.has(end) }
 
+  claim every name, end in result { leads_to(name, end, targets) }
+
   // An alias ends where its target does.
   claim every name, target in targets {
     result.get(name) == if targets.has(target) { result.get(target) } else { target }
@@ -29,6 +31,8 @@ pub fn chain_ends(targets: Map<Name, Name>) -> Map<Name, Name> {
           and ends.get(name) == if targets.has(target) { ends.get(target) } else { target })
     }
 
+    invariant every name, end in ends { leads_to(name, end, targets) }
+
     spec before = unfollowed
     var chain = List<Name>(), name = copy start
     while unfollowed.swap_remove(name) is some(target) {
@@ -42,10 +46,18 @@ pub fn chain_ends(targets: Map<Name, Name>) -> Map<Name, Name> {
       }
 
       invariant name == start or chain.has(start)
+      invariant every link in chain {
+        every end: Name {
+          if leads_to(name, end, targets) { leads_to(link, end, targets) }
+        }
+      }
 
+      proof one_step_more(name, target, targets)
       chain.push(name)
       name = target
     }
+
+    prove targets.has(name) or leads_within(0, name, name, targets)
 
     // If it stopped at an alias, that's either in an earlier chain, or in this one and so a circle.
     end = destination(name, targets, ends) else continue
@@ -60,4 +72,37 @@ pub fn chain_ends(targets: Map<Name, Name>) -> Map<Name, Name> {
   }
 
   ends
+}
+
+// A number of steps along a chain. Unlike an Int, it has no limit.
+pub spec data Steps { count: Int }
+
+// Whether following the aliases from `name` comes to a stop at `end`.
+pub spec fn leads_to(name: Name, end: Name, targets: Map<Name, Name>) -> Bool {
+  any steps: Steps { leads_within(steps.count, name, end, targets) }
+}
+
+pub spec fn leads_within(steps: Int, name: Name, end: Name, targets: Map<Name, Name>) -> Bool {
+  decreases max(steps, 0)
+
+  target = targets.get(name) else return name == end
+  steps > 0 and leads_within(steps - 1, target, end, targets)
+}
+
+proof fn one_step_more(name: Name, target: Name, targets: Map<Name, Name>) {
+  require targets.get(name) == target
+  claim every end: Name {
+    if leads_to(target, end, targets) { leads_to(name, end, targets) }
+  }
+
+  prove every end: Name {
+    every steps: Steps {
+      if leads_within(steps.count, target, end, targets) { leads_to(name, end, targets) }
+    }
+  } by {
+    more = Steps { count: max(steps.count, 0) + 1 }
+    prove if leads_within(steps.count, target, end, targets) {
+      leads_within(more.count, name, end, targets)
+    }
+  }
 }

@@ -102,6 +102,13 @@ pub fn Name.is_within(self, domain: Name) -> Bool {
 
 // Returns the name without its first label, or none for the root.
 internal fn Name.parent(self) -> Name? {
+  claim (result is none) == @is_root()
+  claim if result is some(parent) {
+    parent.absolute.size < @absolute.size and every domain: Name {
+      @is_within(domain) == (domain == self or parent.is_within(domain))
+    }
+  }
+
   if @is_root() { return none }
 
   start = @absolute.find_or_end('.') + 1
@@ -111,8 +118,16 @@ internal fn Name.parent(self) -> Name? {
 // Returns the text of each domain that this name is within. They're borrowed, since an IPv6
 // address's reverse name has 35 of them.
 internal fn Name.enclosing_domains(self) -> List<Str> {
+  claim every domain: Name { result.has(domain.absolute) == @is_within(domain) }
+
   var domains: List<Str> = [".", @absolute]
   for start in 1..@absolute.size {
+    invariant every domain: Name {
+      domains.has(domain.absolute)
+        == (domain.is_root()
+          or (@is_within(domain) and @absolute.size - domain.absolute.size < start))
+    }
+
     if @absolute[start - 1] == '.' { domains.push(@absolute[start..]) }
   }
 

@@ -1,6 +1,10 @@
 // Finds published records that can't work. It only reads finished files, so it can't change one.
 
+part proofs/judging
+
 import ./chains { chain_ends, destination }
+import ./faults
+import ./lookups { are_distinct, finds }
 import ./names { Name }
 import ./records { Data, Kind, Record }
 import ./resolver { Answer, Resolver }
@@ -29,6 +33,10 @@ pub Warning is Shown {
 }
 
 pub fn find(files: [ZoneFile]) -> List<Warning> {
+  claim if are_distinct(files) {
+    every warning: Warning { result.has(warning) == faults.is_true(warning, files) }
+  }
+
   judge = Judge(files)
   files.flat_map(file => judge.target_warnings(file.snapshot) + size_warnings(file.snapshot))
 }
@@ -36,12 +44,28 @@ pub fn find(files: [ZoneFile]) -> List<Warning> {
 // `next` has each alias's target that's an alias in turn, if only by a wildcard, with its own
 // target.
 type Judge { resolver: Resolver, next: Map<Name, Name>, ends: Map<Name, Name> }
+  claim are_ends(@ends, @next)
+  claim if are_distinct(@resolver.files) { are_links(@next, @resolver.files) }
 
 fn Judge.new(files: [ZoneFile]) -> Judge {
+  claim result.resolver.files == files
+
   resolver = Resolver(files)
   var next = Map<Name, Name>()
-  for file in files {
-    for record in file.snapshot.records {
+  for done, file in files {
+    invariant if are_distinct(files) { are_found(next, files) }
+    invariant if are_distinct(files) {
+      every earlier in files[..done] { has_links(next, earlier.snapshot.records, files) }
+    }
+
+    for at, record in file.snapshot.records {
+      invariant if are_distinct(files) { are_found(next, files) }
+      invariant if are_distinct(files) {
+        every earlier in files[..done] { has_links(next, earlier.snapshot.records, files) }
+      }
+
+      invariant if are_distinct(files) { has_links(next, file.snapshot.records[..at], files) }
+
       if record.data is :cname(target) and resolver.look_up(target) is :alias(onward) {
         next[target] = onward
       }
@@ -53,6 +77,13 @@ fn Judge.new(files: [ZoneFile]) -> Judge {
 }
 
 fn Judge.target_warnings(self, zone: Snapshot) -> List<Warning> {
+  spec files = @resolver.files
+  claim if are_distinct(files) and any file in files { file.snapshot == zone } {
+    every warning: Warning {
+      result.has(warning) == faults.is_about_target(warning, zone, files)
+    }
+  }
+
   zone.records.filter_map(record => {
     target = try judged_target(record.data)
     kind = record.data.kind()
@@ -71,6 +102,14 @@ fn judged_target(data: Data) -> Name? {
 }
 
 fn Judge.alias_fault(self, name: Name, target: Name) -> Reason? {
+  spec files = @resolver.files
+  claim if are_distinct(files) and is_target(target, files) {
+    every reason: Reason {
+      (result == reason) == faults.is_alias_fault(reason, name, target, files)
+    }
+  }
+
+  proof if are_distinct(files) and is_target(target, files) { ends_agree(self, target) }
   end = destination(target, @next, @ends) else return :circle
 
   // A classless delegation has an alias for every address, whether or not it's in use.
@@ -79,6 +118,12 @@ fn Judge.alias_fault(self, name: Name, target: Name) -> Reason? {
 }
 
 fn Judge.server_fault(self, target: Name) -> Reason? {
+  claim if are_distinct(@resolver.files) {
+    every reason: Reason {
+      (result == reason) == faults.is_server_fault(reason, target, @resolver.files)
+    }
+  }
+
   match @resolver.look_up(target) {
     :alias(_) => :target_is_alias
     :other_records | :no_records => :target_without_address
@@ -87,6 +132,8 @@ fn Judge.server_fault(self, target: Name) -> Reason? {
 }
 
 fn size_warnings(zone: Snapshot) -> List<Warning> {
+  claim every warning: Warning { result.has(warning) == faults.is_about_size(warning, zone) }
+
   wire.oversized_sets(zone.records).map(((name, kind)) => Warning {
     zone: zone.origin,
     name,

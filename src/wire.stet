@@ -14,14 +14,47 @@ const record_overhead = 12
 
 // Returns the name and type of each set of records that no message can hold.
 pub fn oversized_sets(contents: [Record]) -> List<(Name, Kind)> {
+  claim every name: Name {
+    every kind: Kind {
+      result.has((name, kind)) == is_oversized(name, kind, contents)
+    }
+  }
+
   var sizes = Map<(Name, Kind), i128>()
-  for record in contents {
+  for at, record in contents {
+    invariant every _, size in sizes { 0 <= size <= at << 60 }
+    invariant every name: Name {
+      every kind: Kind {
+        (sizes.get((name, kind)) else (16 + name_size(name)))
+            == set_size(name, kind, contents[..at])
+          and sizes.has((name, kind)) == has_set(name, kind, contents[..at])
+      }
+    }
+
     key = (record.name, record.data.kind())
     sizes.get_or_insert(key, message_overhead + name_size(record.name)) += record_overhead
       + data_size(record.data)
   }
 
   sizes.filter_map((key, size) => if size > max_message_size { key } else { none })
+}
+
+pub spec fn is_oversized(name: Name, kind: Kind, contents: [Record]) -> Bool {
+  has_set(name, kind, contents) and set_size(name, kind, contents) > 65_535
+}
+
+spec fn has_set(name: Name, kind: Kind, contents: [Record]) -> Bool {
+  any record in contents { record.name == name and record.data.kind() == kind }
+}
+
+spec fn set_size(name: Name, kind: Kind, contents: [Record]) -> Int {
+  16
+    + name_size(name)
+    + contents.sum(record => if record.name == name and record.data.kind() == kind {
+      12 + data_size(record.data)
+    } else {
+      0
+    })
 }
 
 // Each dot stands for a label's length, and the root's empty label adds one more.

@@ -1,0 +1,76 @@
+// What has to be true of a build's files for them to get each warning. None of this is compiled.
+
+import ./chains { Steps }
+import ./lookups { finds, is_judged }
+import ./names { Name }
+import ./records { Data, Record }
+import ./serials { Snapshot }
+import ./warnings { Reason, Warning }
+import ./wire
+import ./zone_files { ZoneFile }
+
+pub spec fn is_true(warning: Warning, files: [ZoneFile]) -> Bool {
+  any file in files {
+    is_about_target(warning, file.snapshot, files) or is_about_size(warning, file.snapshot)
+  }
+}
+
+pub spec fn is_about_size(warning: Warning, zone: Snapshot) -> Bool {
+  warning.zone == zone.origin
+    and warning.target is none
+    and warning.reason is :too_large
+    and wire.is_oversized(warning.name, warning.kind, zone.records)
+}
+
+pub spec fn is_about_target(warning: Warning, zone: Snapshot, files: [ZoneFile]) -> Bool {
+  warning.zone == zone.origin and warning.target is some(target) and any record in zone.records {
+    record.name == warning.name and record.data.kind() == warning.kind and match record.data {
+      :cname(name) => name == target and is_alias_fault(warning.reason, record.name, target, files)
+      :ns(name) => name == target and is_server_fault(warning.reason, target, files)
+      :mx(mx) => mx.server == target and is_server_fault(warning.reason, target, files)
+      :srv(srv) => srv.target == target and is_server_fault(warning.reason, target, files)
+      else => false
+    }
+  }
+}
+
+pub spec fn is_server_fault(reason: Reason, target: Name, files: [ZoneFile]) -> Bool {
+  match reason {
+    :target_is_alias => is_alias(target, files)
+    :target_without_address => is_judged(target, files) and every data: Data {
+      if finds(data, target, files) { data is not :address(_) | :cname(_) }
+    }
+    else => false
+  }
+}
+
+pub spec fn is_alias_fault(reason: Reason, name: Name, target: Name, files: [ZoneFile]) -> Bool {
+  match reason {
+    // There are only so many aliases, so a chain that has no end goes round in a circle.
+    :circle => every end: Name { not ends_at(target, end, files) }
+    :dead_end => not (name.absolute == "arpa." or name.absolute.ends_with(".arpa."))
+      and any end: Name { ends_at(target, end, files) and has_no_records(end, files) }
+    else => false
+  }
+}
+
+pub spec fn has_no_records(name: Name, files: [ZoneFile]) -> Bool {
+  is_judged(name, files) and every data: Data { not finds(data, name, files) }
+}
+
+pub spec fn is_alias(name: Name, files: [ZoneFile]) -> Bool {
+  any target: Name { finds(:cname(target), name, files) }
+}
+
+pub spec fn ends_at(name: Name, end: Name, files: [ZoneFile]) -> Bool {
+  any steps: Steps { ends_within(steps.count, name, end, files) }
+}
+
+pub spec fn ends_within(steps: Int, name: Name, end: Name, files: [ZoneFile]) -> Bool {
+  decreases max(steps, 0)
+
+  if not is_alias(name, files) { return name == end }
+  steps > 0 and any target: Name {
+    finds(:cname(target), name, files) and ends_within(steps - 1, target, end, files)
+  }
+}
