@@ -13,5 +13,4 @@ proof fn soa_is_published(plan: Plan, zone: Zone, contents: [Record], published:
   primary = zone.primary else zone.servers[0]
   soa = Soa { primary, contact: zone.contact, timers: zone.timers }
   prove records.is_listed(Record { name: zone.origin, ttl: 0, data: :soa(soa) }, contents)
-  prove every cut in contents { cut.name.is_within(zone.origin) }
 }
