@@ -29,6 +29,7 @@ fn main() {
   // Only a first run passes []. Save each file.snapshot, and pass them all next time.
   (files, hidden) = zonefile.build(plan, previous: [])
   for report in hidden { Console.print("warning: {report}") }
+  for warning in zonefile.find_warnings(files) { Console.print("warning: {warning}") }
   for file in files { Console.print(file.text()) }
 }
 ```
@@ -58,6 +59,20 @@ $ORIGIN 2.0.192.in-addr.arpa.
 `build` returns a `ZoneFile` for each zone, with `text()`, `file_name()`, `is_changed` and `snapshot`.
 It also returns the records that it left out because they're `Hidden` beneath a delegation. It fails
 with a `Problem` (src/problems.stet) if the plan can't be published, as when an alias shares its name.
+Building a plan is the only way to get a `ZoneFile`.
+
+**Records that can't work are still published,** so pass all of a build's files to `find_warnings`. It
+finds aliases that lead into a circle or to nothing, NS, MX and SRV targets that are aliases or have no
+address, and sets of records that are too large for a DNS message. A `Warning` has the `zone`, `name`,
+`kind`, `target` and `reason`, and prints as a sentence. NOTES.md has the exact rules.
+
+**A classless reverse zone needs a `range`** if the zone above it isn't in the plan. This one has the
+pointer of 192.0.2.25 at `25`. In code, write `range: AddressRange { first, last }`.
+
+```json
+{"origin": "0/26.2.0.192.in-addr.arpa", "servers": ["ns.example.net"], "contact": "dns@example.com",
+ "range": {"first": "192.0.2.0", "last": "192.0.2.63"}}
+```
 
 **Keep every zone's last `Snapshot`,** which holds its serial and records, and save it before you
 publish the file. A zone with no snapshot starts at serial 1, and secondary servers that hold a higher
@@ -69,9 +84,9 @@ run saved the snapshot and then failed to publish, the next run calls the zone u
 
 ## The demo
 demo/main.stet publishes a JSON plan to a folder, and keeps the snapshots there. Run it twice, and
-then edit the plan, to see which serials move. It writes nothing if it would replace a zone file
-that has no snapshot, or if a zone's name has over 245 bytes (without its final dot), since its
-snapshot's file name would then have over 255.
+then edit the plan, to see which serials move. It prints hidden records and warnings to standard
+error. It writes nothing if it would replace a zone file that has no snapshot, or if a zone's name has
+over 245 bytes (without its final dot), since its snapshot's file name would then have over 255.
 
     stet build demo/main.stet
     tmp/main demo/plan.json tmp/zones
@@ -92,29 +107,36 @@ These hold for every plan. Most are claims on `build`, in the terms of src/rules
 - **Serials follow the records.** `build` returns one file for each zone. Its serial stays the same if
   it has the same records as its previous snapshot, in any order, and otherwise becomes one that
   secondary servers see as newer.
+- **Warnings are true, and none is missing.** For a build's files, `find_warnings` gives a warning just
+  when a published record has that fault (src/faults.stet), with targets looked up as a resolver would
+  (src/lookups.stet). How many bytes each name and record takes is only tested.
+- Every `ZoneFile` has its zone's SOA record.
 - Shortening a name for a zone gives text that expands back to that name.
 - A text value is divided into strings of at most 255 bytes that join up to the same value.
-- `build` always comes to an end.
+- `build` and `find_warnings` always come to an end.
 - No index, sum or lookup in the package's own code can go out of range. `stet release` checks this.
 
 The proofs stop at a file's `snapshot`, so they don't cover its `text()`. The first three ignore TTLs,
 and don't say which pointers are derived.
 
 ## What's only tested
-- Deriving pointers: that each address gets one, at the right name, and when it's left out. The
-  proofs would allow a build with none.
+- Deriving pointers: that each address gets one, at the right name (with or without a range), and when
+  it's left out. The proofs would allow a build with none.
 - Choosing TTLs, sorting, dropping repeats, and not reporting glue as hidden.
 - Writing the lines: that each has the right fields, with names shortened for the right zone, and
   texts and contacts escaped.
 - Refusing a zone or a snapshot that's given twice, a wildcard zone, an empty list of servers or
-  addresses, a delegation to the wrong servers, and a name that a zone file can't hold.
+  addresses, a delegation to the wrong servers, a bad range, and a name that a zone file can't hold.
+- The order and wording of warnings, and that there's one for each record or set.
+- That a caller has no other way to get a `ZoneFile`, and that the example above runs as shown.
 - Reading plans and snapshots from JSON, and the demo.
 - That time and memory grow in step with the plan (tests/growth.tests).
 
 Generated plans, which use every kind of entry, are compared with a plain model (tests/model.tests),
 through a separate zone file reader. That covers each line and its order, each report and each refusal
-of a plan. No real name server has loaded the files in these tests. A plan of 100,000 hosts and 1,000
-zones, which makes half a million lines, takes under two seconds.
+of a plan. A second model (tests/warning_model.tests) covers the warnings about targets. No real name
+server has loaded the files in these tests. A plan of 100,000 hosts and 1,000 zones, which makes half a
+million lines, takes under two seconds with its warnings.
 
 The ranges of TTLs and ports, and the limit of 65,279 bytes on a text, are types. They're checked at
 run time when a plan is read from JSON. In code, use `Seconds.of` or `TextValue.of` for outside values.
