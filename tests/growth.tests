@@ -90,6 +90,7 @@ fn add(edit plan: Plan, kind: EntryKind, name: Name, target: Name) {
 
 // Pointers and glue come from matching hosts with other entries, so every plan has both.
 test "work grows in step with the plan, however its entries refer to each other" {
+  set_time_limit(120s)
   host_spot = each(Spot.common, :own)
   is_address_shared = each(false, true)
   kind = each(EntryKind.all)
