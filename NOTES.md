@@ -1,21 +1,29 @@
 # Notes
 
 ## Open questions
-- **May `Problem` gain cases?** Programs that call `build` have to keep working, but a bad range needs
-  a refusal of its own. So it has new cases, and a caller that matches on every one with no `else`
-  has to add them before it compiles. Reusing an old case would have given a false reason.
+- **May `Plan` and `Warning` gain fields?** A plan needs lists for the new records, and a warning has to
+  say which type number it's about. Each new field has a default, so code that builds or reads one
+  still compiles. But a pattern that takes one apart by listing every field needs a `..` added. Putting
+  the number in `Kind` instead would have taken away `Kind.all`, `Kind.from_name` and `Int(kind)`.
 
 ## Rules that must always hold
 1. An alias never shares its name with another record, or with a second alias.
-2. No record that I describe is lost silently. It's in the closest zone that holds its name, or it's
-   reported as hidden beneath a delegation, or the plan is refused.
-3. A zone has the addresses that its delegations depend on, and nothing else beneath them.
+2. No record that I describe is lost silently. It's in the closest zone that holds its name (or that's
+   above it, for a delegation or a DS record), or it's reported as hidden beneath a delegation, or the
+   plan is refused.
+3. A zone has the addresses that its delegations depend on, and nothing else beneath them. Only their
+   NS and DS records and those addresses are at their own names.
 4. Every shortened name expands to the full name that I meant.
 5. A zone's serial number advances exactly when its published contents change.
 6. A text value reads back as I gave it, however long it is and whatever it holds.
 7. A warning never changes a file or a serial, or stops a build.
 8. Each warning is true of the published files, and no fault listed under Warnings goes unreported.
-9. Programs that call `build`, their JSON plans and their saved snapshots keep working.
+9. Programs that call `build`, their JSON plans and their saved snapshots keep working. But refusals
+   and types of record may gain cases, which a caller that lists every case has to add.
+10. A DS record is only ever published beside its delegation's NS records, in the zone above, and
+    never in the child.
+11. A CAA, SSHFP, TLSA or DS record, or one that's given by number, reads back from the file with
+    exactly the type and data that I gave.
 
 ## Other rules
 - Names are ASCII, ignore case, and may leave off the final dot. A label has letters, digits, `-`, `_`
@@ -28,9 +36,10 @@
   the plan just gets no pointer.
 - A record with no TTL takes that of the zone where it's written, and so do glue and pointers if their
   host has none. Records of one name and type all get the lowest of their TTLs. Repeats are dropped.
-- Records are sorted in DNS's canonical order of names (so `10` is before `2`), then by type with SOA
-  first, and then by value. The contact is written in full, and so is every name in the root zone
-  but the root's own.
+- Records are sorted in DNS's canonical order of names (so `10` is before `2`), then by type, and then
+  by value. SOA, NS, A, AAAA, CNAME, MX, SRV, TXT and PTR come first, in that order. The other types
+  follow by number, and each is sorted by the bytes of its data in wire form.
+- The contact is written in full, and so is every name in the root zone but the root's own.
 - An address that several hosts share points to all of them, apart from wildcards and those with
   `has_reverse: false`. A hidden host still gets its pointer, and so can advance another zone's serial.
 - A zone may give the first and last IPv4 address that it holds. If an address is in that range, and
@@ -42,13 +51,31 @@
 - If a reverse name is an alias, even a hidden one, its pointer goes where the chain of aliases ends
   (RFC 2317). The chain stops at a name whose hidden aliases disagree, and the pointer is reported as
   hidden there. A chain that goes round in a circle or ends outside the plan's zones gets no pointer.
-- A record at a delegation's own name is hidden, even an alias. A hidden record can't cause an alias
-  conflict, and can advance a serial only through a pointer that's derived from it, or as another
-  zone's glue. Glue isn't reported as hidden for the zone that publishes it.
+- A record at a delegation's own name is hidden, even an alias, unless it's a DS record. A hidden record
+  can't cause an alias conflict, and can advance a serial only through a pointer that's derived from
+  it, or as another zone's glue. Glue isn't reported as hidden for the zone that publishes it.
 - A delegation of one of the plan's own zones has to name the same servers as that zone.
 - A serial advances by 1, and goes from 4294967295 to 1. A change of TTL, timers, contact or primary
   server counts. The primary is the first of a zone's servers unless it's given.
 - A snapshot of a zone that isn't in the plan is ignored, but two of any one zone are refused.
+
+### CAA, SSHFP, TLSA, DS and other types
+- Each type number is a set of its own, for TTLs, reports and warnings. Spellings of one record are
+  repeats.
+- A CAA tag is 1 to 15 ASCII letters or digits, ignores case, and is written in lower case. The value is
+  quoted and escaped as a text is, but is always one string.
+- Hex may be in either case, with spaces anywhere, even within a byte. Tabs and line breaks count as
+  spaces. It's written in upper case with none.
+- An SSHFP fingerprint of type 1 or 2 needs 20 or 32 bytes. TLSA data of matching type 1 or 2 needs 32
+  or 64. A DS digest of type 1, 2 or 4 needs 20, 32 or 48. Any other type needs at least one byte.
+- A type that's given by number is written as RFC 3597 says, and its data may be empty. Types 0, 39,
+  41, 46, 47, 50, 128 to 255 and 65535 are refused, and so is each that has a form of its own.
+- A record is refused if its data takes over 65,535 bytes in wire form.
+- A malformed record is refused even if it would be hidden. The message gives its type, its name and
+  its position in the plan's list, counting from 0.
+- A DS record goes in the closest of the plan's zones that's strictly above its name. It's published if
+  that zone publishes a delegation of just that name, and hidden if one higher up covers it. Otherwise,
+  or if no zone is above it, the plan is refused.
 
 ### Warnings
 - There's one for each alias whose chain goes round in a circle, or ends at a name with no records.
