@@ -31,6 +31,7 @@ pub type Service = plans.Service
 pub type TextEntry = plans.TextEntry
 pub type Pointer = plans.Pointer
 pub type Delegation = plans.Delegation
+pub type CaaEntry = plans.CaaEntry
 
 // The values in a plan.
 pub type AddressRange = plans.AddressRange
@@ -50,6 +51,8 @@ pub type Kind = records.Kind
 pub type Soa = records.Soa
 pub type Mx = records.Mx
 pub type Srv = records.Srv
+pub type Caa = records.Caa
+pub type Tag = records.Tag
 
 // What `find_warnings` returns.
 pub type Warning = warnings.Warning
@@ -57,6 +60,8 @@ pub type Reason = warnings.Reason
 
 // Failures.
 pub type Problem = problems.Problem
+pub type BadRecord = problems.BadRecord
+pub type Defect = problems.Defect
 pub type BadName = names.BadName
 pub type Flaw = names.Flaw
 pub type BadMailbox = mailboxes.BadMailbox

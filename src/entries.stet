@@ -1,8 +1,9 @@
 // Turns what a plan describes into records that have no zone yet.
 
+import ./fields
 import ./names { Domains, Name }
-import ./plan { Delegation, Host, MailServer, Plan, Service, Zone }
-import ./problems { Problem }
+import ./plan { CaaEntry, Delegation, Host, MailServer, Plan, Service, Zone }
+import ./problems { BadRecord, Problem }
 import ./records { Data, Mx, Record, Seconds, Srv }
 import ./refusals
 import ./rules
@@ -46,6 +47,7 @@ pub fn described_entries(plan: Plan) -> List<Entry> fails Problem {
   entries += plan.services.map(service_entry)
   entries += plan.texts.map(it => Entry { name: it.name, ttl: it.ttl, data: :txt(it.value) })
   entries += plan.pointers.map(it => Entry { name: it.name, ttl: it.ttl, data: :ptr(it.target) })
+  entries += List.filled_by(plan.caa_records.size, at => caa_entry(plan.caa_records[at], at))
   entries
 }
 
@@ -74,6 +76,14 @@ fn mail_entry(mail: MailServer) -> Entry {
 fn service_entry(service: Service) -> Entry {
   Service { name, target, port, priority, weight, ttl } = service
   Entry { name, ttl, data: :srv(Srv { priority, weight, port, target }) }
+}
+
+fn caa_entry(given: CaaEntry, index: Int) -> Entry fails Problem {
+  data = fields.caa_data(given) catch defect {
+    fail :bad_record(BadRecord { name: given.name, kind: :caa, index, defect })
+  }
+
+  Entry { name: given.name, ttl: given.ttl, data }
 }
 
 // Returns the NS records of the plan's delegations, and of its zones that are beneath another.

@@ -16,6 +16,7 @@ pub data Plan {
   texts: List<TextEntry> = [],
   pointers: List<Pointer> = [],
   delegations: List<Delegation> = [],
+  caa_records: List<CaaEntry> = [],
 }
 
 Plan is Json
@@ -64,3 +65,7 @@ pub data Pointer { name: Name, target: Name, ttl: Seconds? = none }
 
 // Hands a subdomain to other name servers. A zone of the plan needs none, since it gets its own.
 pub data Delegation { name: Name, servers: List<Name>, ttl: Seconds? = none }
+
+// Says who may issue certificates for `name` (RFC 8659). `tag` is 1 to 15 ASCII letters or digits,
+// in either case. `value` has no quotes or escapes.
+pub data CaaEntry { name: Name, flags: u8 = 0, tag: Text, value: Text, ttl: Seconds? = none }

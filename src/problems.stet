@@ -1,6 +1,7 @@
 // Why a plan is refused.
 
 import ./names { Name }
+import ./records { Kind }
 
 pub type Problem =
   | duplicate_zone(Name)
@@ -18,6 +19,7 @@ pub type Problem =
   | range_too_wide(Name)
   | range_name_too_long(Name)
   | overlapping_ranges(Name, Name)
+  | bad_record(BadRecord)
 
 pub Problem is Shown {
   fn text(self) -> Text {
@@ -39,6 +41,27 @@ pub Problem is Shown {
       :range_name_too_long(name) =>
         "the range of the zone {name} would make a name of over 253 bytes"
       :overlapping_ranges(name, other) => "the range of the zone {name} overlaps that of {other}"
+      :bad_record(bad) => "{bad}"
+    }
+  }
+}
+
+// `index` is the entry's position in the plan's list of its kind, since many may share a name.
+pub data BadRecord { name: Name, kind: Kind, index: Int, defect: Defect }
+
+pub BadRecord is Shown {
+  fn text(self) -> Text {
+    "the {@kind.mnemonic} record of {@name} ({@kind.name}_records[{@index}]) {@defect}"
+  }
+}
+
+pub type Defect = bad_tag | too_long
+
+pub Defect is Shown {
+  fn text(self) -> Text {
+    match self {
+      :bad_tag => "needs a tag of 1 to 15 ASCII letters or digits"
+      :too_long => "has over 65,535 bytes of data"
     }
   }
 }

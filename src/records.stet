@@ -10,6 +10,9 @@ pub type Seconds = Int where 0 <= it <= 0x7fff_ffff
 
 pub type TextValue = Text where it.size <= strings.max_text_size
 
+// A CAA record's tag, as it's written.
+pub type Tag = Text where 1 <= it.size <= 15 and it.bytes.all(c => c is 'a'..='z' | '0'..='9')
+
 // How secondary servers keep up with a zone, and how long a missing name is remembered.
 pub data Timers {
   refresh: Seconds = 7200,
@@ -23,6 +26,7 @@ pub data Soa { primary: Name, contact: Mailbox, timers: Timers }
 
 pub data Mx { preference: u16, server: Name }
 pub data Srv { priority: u16, weight: u16, port: u16, target: Name }
+pub data Caa { flags: u8, tag: Tag, value: Text }
 
 // An `address` is an A or an AAAA record, according to its family.
 pub type Data =
@@ -34,6 +38,7 @@ pub type Data =
   | srv(Srv)
   | txt(TextValue)
   | ptr(Name)
+  | caa(Caa)
 
 pub data Record { name: Name, ttl: Seconds, data: Data }
 
@@ -48,6 +53,7 @@ pub table Kind | mnemonic: Str {
   srv          | "SRV"
   txt          | "TXT"
   ptr          | "PTR"
+  caa          | "CAA"
 }
 
 pub fn Data.kind(self) -> Kind {
@@ -61,6 +67,7 @@ pub fn Data.kind(self) -> Kind {
     :srv(_) => :srv
     :txt(_) => :txt
     :ptr(_) => :ptr
+    :caa(_) => :caa
   }
 }
 
@@ -124,5 +131,7 @@ fn Data.sort_key(self) -> List<u8> {
       srv.target.sort_key(),
     ])
     :txt(value) => copy value.bytes
+    // The rest are in wire form.
+    :caa(caa) => concat([[caa.flags, u8(caa.tag.size)], caa.tag, caa.value])
   }
 }

@@ -1,8 +1,8 @@
 // What has to be true of a plan for it to be refused with each problem. None of this is compiled.
 
 import ./names { Name }
-import ./plan { AddressRange, Plan, Zone }
-import ./problems { Problem }
+import ./plan { AddressRange, CaaEntry, Plan, Zone }
+import ./problems { BadRecord, Defect, Problem }
 import ./records { Data, Record }
 import ./rules { belongs_in, describes, encloses, has_home }
 import ./serials { Snapshot }
@@ -39,6 +39,24 @@ pub spec fn is_fault(problem: Problem, plan: Plan) -> Bool {
       | :range_too_wide(_)
       | :range_name_too_long(_)
       | :overlapping_ranges(_, _) => is_range_fault(problem, plan.zones)
+    :bad_record(bad) => is_record_fault(bad, plan)
+  }
+}
+
+pub spec fn is_record_fault(bad: BadRecord, plan: Plan) -> Bool {
+  match bad.kind {
+    :caa => plan.caa_records.get(bad.index) is some(it)
+      and it.name == bad.name
+      and is_caa_defect(bad.defect, it)
+    else => false
+  }
+}
+
+pub spec fn is_caa_defect(defect: Defect, entry: CaaEntry) -> Bool {
+  match defect {
+    :bad_tag => not (1 <= entry.tag.size <= 15
+      and every c in entry.tag.bytes { c is 'a'..='z' | 'A'..='Z' | '0'..='9' })
+    :too_long => 2 + entry.tag.size + entry.value.size > 65_535
   }
 }
 

@@ -25,6 +25,12 @@ pub spec fn describes(plan: Plan, name: Name, data: Data) -> Bool {
     }
     :txt(value) => any it in plan.texts { it.name == name and it.value == value }
     :ptr(target) => any it in plan.pointers { it.name == name and it.target == target }
+    :caa(caa) => any it in plan.caa_records {
+      it.name == name
+        and it.flags == caa.flags
+        and it.tag.lower_ascii() == caa.tag
+        and it.value == caa.value
+    }
   }
 }
 

@@ -7,9 +7,10 @@ pub const max_text_size = 65_279
 
 // Writes a text value as one or more quoted strings. It's divided before it's escaped, since the
 // limit counts the bytes that are served, and an escape mustn't be cut in two.
-pub fn quote_text(value: [u8]) -> Text {
-  divide(value).map(string => "\"{escape(string, plain_in_quotes)}\"").join(" ")
-}
+pub fn quote_text(value: [u8]) -> Text { divide(value).map(string => quote(string)).join(" ") }
+
+// Writes one quoted string, however long it is.
+pub fn quote(string: [u8]) -> Text { "\"{escape(string, plain_in_quotes)}\"" }
 
 // An empty value still needs one string.
 fn divide(value: [u8]) -> List<List<u8>> {

@@ -6,6 +6,9 @@ import ./strings
 
 const max_message_size = 65_535
 
+// A record has two bytes for the length of its data.
+pub const max_data_size = 65_535
+
 // The message's header, and the question's type and class.
 const message_overhead = 16
 
@@ -62,7 +65,7 @@ fn name_size(name: Name) -> Int {
   if name.is_root() { 1 } else { name.absolute.size + 1 }
 }
 
-fn data_size(data: Data) -> Int {
+pub fn data_size(data: Data) -> Int {
   match data {
     :soa(soa) =>
       name_size(soa.primary) + 1 + soa.contact.user.size + name_size(soa.contact.domain) + 20
@@ -73,5 +76,6 @@ fn data_size(data: Data) -> Int {
     :srv(srv) => 6 + name_size(srv.target)
     // Each string has a byte for its length, and an empty value still needs one string.
     :txt(value) => value.size + max(value.size.ceil_div(strings.max_string_size), 1)
+    :caa(caa) => 2 + caa.tag.size + caa.value.size
   }
 }

@@ -32,5 +32,6 @@ fn data_text(data: Data, origin: Name, serial: u32) -> Text {
     :mx(mx) => "{mx.preference} {mx.server.relative_to(origin)}"
     :srv(srv) => "{srv.priority} {srv.weight} {srv.port} {srv.target.relative_to(origin)}"
     :txt(value) => strings.quote_text(value)
+    :caa(caa) => "{caa.flags} {caa.tag} {strings.quote(caa.value)}"
   }
 }

@@ -2,7 +2,8 @@
 
 import addr { Addr }
 import zonefile {
-  AddressRange, Alias, Delegation, Host, Mailbox, Name, Plan, Snapshot, Warning, Zone, ZoneFile,
+  AddressRange, Alias, CaaEntry, Delegation, Host, Mailbox, Name, Plan, Snapshot, Warning, Zone,
+  ZoneFile,
 }
 
 pub fn address(text: Str) -> Addr { addr.parse(text) else panic("not an address") }
@@ -21,6 +22,10 @@ pub fn alias(name: Str, target: Str) -> Alias { Alias { name: Name(name), target
 
 pub fn delegation(name: Str, server: Str) -> Delegation {
   Delegation { name: Name(name), servers: [Name(server)] }
+}
+
+pub fn caa(name: Str, tag: Str = "issue", value: Str = "ca.net") -> CaaEntry {
+  CaaEntry { name: Name(name), tag, value }
 }
 
 // Returns the lines after $ORIGIN and the SOA record, with single spaces between their fields.

@@ -2,7 +2,10 @@
 // but calls none of its code apart from `Name`.
 
 import addr { Addr }
-import zonefile { Data, Hidden, Mx, Name, Plan, Problem, Record, Seconds, Soa, Srv, Zone }
+import zonefile {
+  BadRecord, Caa, CaaEntry, Data, Defect, Kind, Tag, Hidden, Mx, Name, Plan, Problem, Record,
+  Seconds, Soa, Srv, Zone,
+}
 import ./reader { Line }
 
 // What a plan comes to. If there are `problems`, it has to be refused with one of them.
@@ -53,6 +56,47 @@ fn described(plan: Plan) -> List<Wish> {
     + plan.aliases.map(it => Wish { name: it.name, data: :cname(it.target), ttl: it.ttl })
     + plan.texts.map(it => Wish { name: it.name, data: :txt(it.value), ttl: it.ttl })
     + plan.pointers.map(it => Wish { name: it.name, data: :ptr(it.target), ttl: it.ttl })
+    + readings(plan).filter_map(reading => reading.wish())
+}
+
+// An entry that may be malformed. It stands for `data` if it has no defects.
+data Reading {
+  name: Name,
+  ttl: Seconds?,
+  kind: Kind,
+  index: Int,
+  data: Data?,
+  defects: List<Defect>,
+}
+
+fn Reading.wish(self) -> Wish? {
+  if @defects.is_empty() { Wish { name: @name, data: try @data, ttl: @ttl } } else { none }
+}
+
+fn readings(plan: Plan) -> List<Reading> {
+  var found = List<Reading>()
+  for index, it in plan.caa_records {
+    is_tag = 1 <= it.tag.size <= 15 and it.tag.bytes.all(c => c.is_letter() or c.is_digit())
+    data = Tag.of(it.tag.lower_ascii())
+      .map(tag => Data.caa(Caa { flags: it.flags, tag, value: it.value }))
+    defects: List<Defect> = if is_tag { [] } else { [:bad_tag] }
+    found.push(Reading { name: it.name, ttl: it.ttl, kind: :caa, index, data, defects })
+  }
+
+  for edit reading in found {
+    if reading.data is some(data) and wire_form(data).size > 65_535 {
+      reading.defects.push(:too_long)
+    }
+  }
+
+  found
+}
+
+fn wire_form(data: Data) -> List<u8> {
+  match data {
+    :caa(caa) => concat([[caa.flags, u8(caa.tag.size)], caa.tag, caa.value])
+    else => panic("not a type that's sorted by its wire form")
+  }
 }
 
 fn derived_delegations(plan: Plan) -> List<Wish> {
@@ -156,6 +200,12 @@ fn faults(plan: Plan) -> List<Problem> {
     if host.addresses.is_empty() { found.push(:no_addresses(host.name)) }
   }
 
+  for Reading { name, kind, index, defects, .. } in readings(plan) {
+    for defect in defects {
+      found.push(:bad_record(BadRecord { name, kind, index, defect }))
+    }
+  }
+
   for it in plan.delegations {
     if home_of(Wish { name: it.name, data: :ns(it.name) }, plan) is none {
       found.push(:no_parent_zone(it.name))
@@ -242,7 +292,7 @@ fn settle(wishes: [Wish], zone: Zone) -> List<Record> {
   )
 }
 
-const kinds: List<Text> = ["SOA", "NS", "A", "AAAA", "CNAME", "MX", "SRV", "TXT", "PTR"]
+const kinds: List<Text> = ["SOA", "NS", "A", "AAAA", "CNAME", "MX", "SRV", "TXT", "PTR", "CAA"]
 
 fn kind_of(data: Data) -> Text {
   match data {
@@ -254,6 +304,7 @@ fn kind_of(data: Data) -> Text {
     :srv(_) => "SRV"
     :txt(_) => "TXT"
     :ptr(_) => "PTR"
+    :caa(_) => "CAA"
   }
 }
 
@@ -271,6 +322,7 @@ fn rank(data: Data) -> (List<Int>, List<Text>) {
     :mx(mx) => ([Int(mx.preference)], labels(mx.server))
     :srv(srv) => ([Int(srv.priority), Int(srv.weight), Int(srv.port)], labels(srv.target))
     :txt(value) => ([], [value])
+    else => (wire_form(data).map(byte => Int(byte)), [])
   }
 }
 
@@ -284,6 +336,7 @@ pub fn line_of(record: Record) -> Line {
     :mx(mx) => "{mx.preference} {mx.server}"
     :srv(srv) => "{srv.priority} {srv.weight} {srv.port} {srv.target}"
     :txt(text) => "{text}"
+    :caa(caa) => "{caa.flags} {caa.tag} {caa.value}"
   }
 
   Line { name: record.name.absolute, ttl: record.ttl, kind: kind_of(record.data), value }

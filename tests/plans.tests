@@ -2,7 +2,8 @@
 
 import addr { Addr }
 import zonefile {
-  Alias, Delegation, Host, MailServer, Name, Plan, Pointer, Service, TextEntry, Timers, Zone,
+  Alias, CaaEntry, Delegation, Host, MailServer, Name, Plan, Pointer, Service, TextEntry, Timers,
+  Zone,
 }
 import ./helpers { address, host, ranged_zone, zone }
 
@@ -59,6 +60,16 @@ pub table Number | value: u16 {
   high           | 256
 }
 
+// The wire form puts a short tag first, whatever its letters.
+pub table Property | flags: u8 | tag: Str | value: Str {
+  issue            | 0         | "issue"  | "ca; \"é\""
+  respelled        | 0         | "ISSUE"  | "ca; \"é\""
+  empty            | 0         | "issue"  | ""
+  short            | 0         | "z9"     | "CA"
+  critical         | 128       | "a"      | " "
+  bad              | 0         | "is-sue" | ""
+}
+
 pub type Ttl = Int where 0 <= it <= 3
 pub type Few<T> = List<T> where it.size <= 2
 
@@ -75,6 +86,7 @@ pub type Item =
   | mail(Place, servers: Few<(Number, Place)>, ttl: Ttl?)
   | service(Place, targets: Few<(Number, Number, Number, Place)>, ttl: Ttl?)
   | text(Place, Number, ttl: Ttl?)
+  | caa(Place, Few<Property>, ttl: Ttl?)
 
 pub type Items = List<Item> where it.size <= 24
 
@@ -157,5 +169,14 @@ fn add(edit plan: Plan, item: Item) {
     }
     :text(at, number, ttl) =>
       plan.texts.push(TextEntry { name: at.full_name(), value: "v={number.value}; \"é\"", ttl })
+    :caa(at, properties, ttl) => for it in properties {
+      plan.caa_records.push(CaaEntry {
+        name: at.full_name(),
+        flags: it.flags,
+        tag: it.tag,
+        value: it.value,
+        ttl,
+      })
+    }
   }
 }

@@ -19,9 +19,18 @@ fn read_line(row: Str, origin: Str) -> Line {
   [name, ttl, "IN", kind, rest] = row.words_n(5) else panic("not a record")
   var fields: List<Text> = rest.words().map(field => copy field)
   match kind {
-    "TXT" => fields = [read_strings(rest).flatten().into_text() else panic("not UTF-8")]
+    "TXT" => {
+      strings = read_strings(rest)
+      expect strings.all(string => string.size <= 255)
+      fields = [strings.flatten().into_text() else panic("not UTF-8")]
+    }
     "SOA" => fields = [expand(fields[0], origin), expand(fields[1], origin)] + fields[3..]
     "A" | "AAAA" => {}
+    "CAA" => {
+      [flags, tag, quoted] = rest.words_n(3) else panic("not a CAA record")
+      [value] = read_strings(quoted) else panic("not one string")
+      fields = [flags, tag, value.into_text() else panic("not UTF-8")]
+    }
     else => fields[fields.size - 1] = expand(fields[fields.size - 1], origin)
   }
 
@@ -57,7 +66,7 @@ fn read_strings(text: [u8]) -> List<List<u8>> {
       }
     }
 
-    expect string.size <= 255 and text.get(at + 1) is none | some(' ')
+    expect text.get(at + 1) is none | some(' ')
     strings.push(string)
     at += 2
   }

@@ -67,7 +67,7 @@ fn add_records(edit plan: Plan, kind: Kind, count: Size) {
       :mx => plan.mail_servers.push(MailServer { domain: name, server: target })
       :srv => plan.services.push(Service { name, target, port: 1 })
       :ptr => plan.pointers.push(Pointer { name, target })
-      :soa | :cname | :txt => panic("not a type that this adds")
+      else => panic("not a type that this adds")
     }
   }
 }
