@@ -32,6 +32,8 @@ pub type TextEntry = plans.TextEntry
 pub type Pointer = plans.Pointer
 pub type Delegation = plans.Delegation
 pub type CaaEntry = plans.CaaEntry
+pub type SshfpEntry = plans.SshfpEntry
+pub type TlsaEntry = plans.TlsaEntry
 
 // The values in a plan.
 pub type AddressRange = plans.AddressRange
@@ -53,6 +55,8 @@ pub type Mx = records.Mx
 pub type Srv = records.Srv
 pub type Caa = records.Caa
 pub type Tag = records.Tag
+pub type Sshfp = records.Sshfp
+pub type Tlsa = records.Tlsa
 
 // What `find_warnings` returns.
 pub type Warning = warnings.Warning

@@ -2,7 +2,7 @@
 
 import ./fields
 import ./names { Domains, Name }
-import ./plan { CaaEntry, Delegation, Host, MailServer, Plan, Service, Zone }
+import ./plan { CaaEntry, Delegation, Host, MailServer, Plan, Service, SshfpEntry, TlsaEntry, Zone }
 import ./problems { BadRecord, Problem }
 import ./records { Data, Mx, Record, Seconds, Srv }
 import ./refusals
@@ -48,6 +48,8 @@ pub fn described_entries(plan: Plan) -> List<Entry> fails Problem {
   entries += plan.texts.map(it => Entry { name: it.name, ttl: it.ttl, data: :txt(it.value) })
   entries += plan.pointers.map(it => Entry { name: it.name, ttl: it.ttl, data: :ptr(it.target) })
   entries += List.filled_by(plan.caa_records.size, at => caa_entry(plan.caa_records[at], at))
+  entries += List.filled_by(plan.sshfp_records.size, at => sshfp_entry(plan.sshfp_records[at], at))
+  entries += List.filled_by(plan.tlsa_records.size, at => tlsa_entry(plan.tlsa_records[at], at))
   entries
 }
 
@@ -81,6 +83,22 @@ fn service_entry(service: Service) -> Entry {
 fn caa_entry(given: CaaEntry, index: Int) -> Entry fails Problem {
   data = fields.caa_data(given) catch defect {
     fail :bad_record(BadRecord { name: given.name, kind: :caa, index, defect })
+  }
+
+  Entry { name: given.name, ttl: given.ttl, data }
+}
+
+fn sshfp_entry(given: SshfpEntry, index: Int) -> Entry fails Problem {
+  data = fields.sshfp_data(given) catch defect {
+    fail :bad_record(BadRecord { name: given.name, kind: :sshfp, index, defect })
+  }
+
+  Entry { name: given.name, ttl: given.ttl, data }
+}
+
+fn tlsa_entry(given: TlsaEntry, index: Int) -> Entry fails Problem {
+  data = fields.tlsa_data(given) catch defect {
+    fail :bad_record(BadRecord { name: given.name, kind: :tlsa, index, defect })
   }
 
   Entry { name: given.name, ttl: given.ttl, data }

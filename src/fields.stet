@@ -1,13 +1,42 @@
 // Checks the fields of the entries that a plan can get wrong, and gives each its one spelling.
 
-import ./plan { CaaEntry }
+import ./hex
+import ./plan { CaaEntry, SshfpEntry, TlsaEntry }
 import ./problems { Defect }
-import ./records { Caa, Data, Tag }
+import ./records { Caa, Data, Kind, Sshfp, Tag, Tlsa }
 import ./wire
 
 pub fn caa_data(entry: CaaEntry) -> Data fails Defect {
   tag = Tag.of(entry.tag.lower_ascii()) else fail :bad_tag
   fitting(:caa(Caa { flags: entry.flags, tag, value: entry.value }))
+}
+
+pub fn sshfp_data(entry: SshfpEntry) -> Data fails Defect {
+  SshfpEntry { algorithm, fingerprint_type, .. } = entry
+  fingerprint = read_digest(entry.fingerprint, digest_size(:sshfp, fingerprint_type))
+  fitting(:sshfp(Sshfp { algorithm, fingerprint_type, fingerprint }))
+}
+
+pub fn tlsa_data(entry: TlsaEntry) -> Data fails Defect {
+  TlsaEntry { usage, selector, matching_type, .. } = entry
+  data = read_digest(entry.data, digest_size(:tlsa, matching_type))
+  fitting(:tlsa(Tlsa { usage, selector, matching_type, data }))
+}
+
+// How many bytes a fingerprint, matching or digest type needs, if it's one that's known.
+table digest_size(kind: Kind, digest_type: u8) -> Int? {
+  :sshfp | 1 => 20
+  :sshfp | 2 => 32
+  :tlsa  | 1 => 32
+  :tlsa  | 2 => 64
+  _      | _ => none
+}
+
+fn read_digest(text: Str, size: Int?) -> List<u8> fails Defect {
+  bytes = hex.read(text) else fail :bad_hex
+  if size is some(needed) and bytes.size != needed { fail :wrong_size(bytes.size, needed) }
+  if bytes.is_empty() { fail :empty_digest }
+  bytes
 }
 
 fn fitting(take data: Data) -> Data fails Defect {

@@ -17,6 +17,8 @@ pub data Plan {
   pointers: List<Pointer> = [],
   delegations: List<Delegation> = [],
   caa_records: List<CaaEntry> = [],
+  sshfp_records: List<SshfpEntry> = [],
+  tlsa_records: List<TlsaEntry> = [],
 }
 
 Plan is Json
@@ -69,3 +71,23 @@ pub data Delegation { name: Name, servers: List<Name>, ttl: Seconds? = none }
 // Says who may issue certificates for `name` (RFC 8659). `tag` is 1 to 15 ASCII letters or digits,
 // in either case. `value` has no quotes or escapes.
 pub data CaaEntry { name: Name, flags: u8 = 0, tag: Text, value: Text, ttl: Seconds? = none }
+
+// The fingerprint of a host's SSH key (RFC 4255), in hex.
+pub data SshfpEntry {
+  name: Name,
+  algorithm: u8,
+  fingerprint_type: u8,
+  fingerprint: Text,
+  ttl: Seconds? = none,
+}
+
+// Pins a certificate (RFC 6698). `name` has the port and the protocol in front, as in
+// _443._tcp.example.com, and `data` is in hex.
+pub data TlsaEntry {
+  name: Name,
+  usage: u8,
+  selector: u8,
+  matching_type: u8,
+  data: Text,
+  ttl: Seconds? = none,
+}

@@ -55,12 +55,15 @@ pub BadRecord is Shown {
   }
 }
 
-pub type Defect = bad_tag | too_long
+pub type Defect = bad_tag | bad_hex | empty_digest | wrong_size(given: Int, needed: Int) | too_long
 
 pub Defect is Shown {
   fn text(self) -> Text {
     match self {
       :bad_tag => "needs a tag of 1 to 15 ASCII letters or digits"
+      :bad_hex => "has hex that isn't pairs of the digits 0 to 9 and A to F"
+      :empty_digest => "needs at least one byte of hex"
+      :wrong_size(given, needed) => "needs {needed} bytes of hex, and has {given}"
       :too_long => "has over 65,535 bytes of data"
     }
   }

@@ -27,6 +27,8 @@ pub data Soa { primary: Name, contact: Mailbox, timers: Timers }
 pub data Mx { preference: u16, server: Name }
 pub data Srv { priority: u16, weight: u16, port: u16, target: Name }
 pub data Caa { flags: u8, tag: Tag, value: Text }
+pub data Sshfp { algorithm: u8, fingerprint_type: u8, fingerprint: List<u8> }
+pub data Tlsa { usage: u8, selector: u8, matching_type: u8, data: List<u8> }
 
 // An `address` is an A or an AAAA record, according to its family.
 pub type Data =
@@ -38,6 +40,8 @@ pub type Data =
   | srv(Srv)
   | txt(TextValue)
   | ptr(Name)
+  | sshfp(Sshfp)
+  | tlsa(Tlsa)
   | caa(Caa)
 
 pub data Record { name: Name, ttl: Seconds, data: Data }
@@ -53,6 +57,8 @@ pub table Kind | mnemonic: Str {
   srv          | "SRV"
   txt          | "TXT"
   ptr          | "PTR"
+  sshfp        | "SSHFP"
+  tlsa         | "TLSA"
   caa          | "CAA"
 }
 
@@ -67,6 +73,8 @@ pub fn Data.kind(self) -> Kind {
     :srv(_) => :srv
     :txt(_) => :txt
     :ptr(_) => :ptr
+    :sshfp(_) => :sshfp
+    :tlsa(_) => :tlsa
     :caa(_) => :caa
   }
 }
@@ -132,6 +140,8 @@ fn Data.sort_key(self) -> List<u8> {
     ])
     :txt(value) => copy value.bytes
     // The rest are in wire form.
+    :sshfp(sshfp) => concat([[sshfp.algorithm, sshfp.fingerprint_type], sshfp.fingerprint])
+    :tlsa(tlsa) => concat([[tlsa.usage, tlsa.selector, tlsa.matching_type], tlsa.data])
     :caa(caa) => concat([[caa.flags, u8(caa.tag.size)], caa.tag, caa.value])
   }
 }

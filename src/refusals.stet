@@ -1,7 +1,8 @@
 // What has to be true of a plan for it to be refused with each problem. None of this is compiled.
 
+import ./hex
 import ./names { Name }
-import ./plan { AddressRange, CaaEntry, Plan, Zone }
+import ./plan { AddressRange, CaaEntry, Plan, SshfpEntry, TlsaEntry, Zone }
 import ./problems { BadRecord, Defect, Problem }
 import ./records { Data, Record }
 import ./rules { belongs_in, describes, encloses, has_home }
@@ -48,6 +49,12 @@ pub spec fn is_record_fault(bad: BadRecord, plan: Plan) -> Bool {
     :caa => plan.caa_records.get(bad.index) is some(it)
       and it.name == bad.name
       and is_caa_defect(bad.defect, it)
+    :sshfp => plan.sshfp_records.get(bad.index) is some(it)
+      and it.name == bad.name
+      and is_sshfp_defect(bad.defect, it)
+    :tlsa => plan.tlsa_records.get(bad.index) is some(it)
+      and it.name == bad.name
+      and is_tlsa_defect(bad.defect, it)
     else => false
   }
 }
@@ -57,6 +64,38 @@ pub spec fn is_caa_defect(defect: Defect, entry: CaaEntry) -> Bool {
     :bad_tag => not (1 <= entry.tag.size <= 15
       and every c in entry.tag.bytes { c is 'a'..='z' | 'A'..='Z' | '0'..='9' })
     :too_long => 2 + entry.tag.size + entry.value.size > 65_535
+    else => false
+  }
+}
+
+pub spec fn is_sshfp_defect(defect: Defect, entry: SshfpEntry) -> Bool {
+  size: Int? = match entry.fingerprint_type {
+    1 => 20
+    2 => 32
+    else => none
+  }
+
+  is_digest_defect(defect, entry.fingerprint, size, 2)
+}
+
+pub spec fn is_tlsa_defect(defect: Defect, entry: TlsaEntry) -> Bool {
+  size: Int? = match entry.matching_type {
+    1 => 32
+    2 => 64
+    else => none
+  }
+
+  is_digest_defect(defect, entry.data, size, 3)
+}
+
+// `header_size` is how many bytes of the record's data come before the digest.
+pub spec fn is_digest_defect(defect: Defect, text: Text, size: Int?, header_size: Int) -> Bool {
+  bytes = hex.read(text) else return defect is :bad_hex
+  match defect {
+    :wrong_size(given, needed) => given == bytes.size and size == needed and given != needed
+    :empty_digest => bytes.size == 0
+    :too_long => header_size + bytes.size > 65_535
+    else => false
   }
 }
 

@@ -2,6 +2,7 @@
 // returned, and leave TTLs out. None of this is compiled.
 
 import ./delegations { Hidden }
+import ./hex
 import ./names { Name }
 import ./plan { Alias, Plan, Zone }
 import ./records { Data, Record, is_listed }
@@ -25,6 +26,19 @@ pub spec fn describes(plan: Plan, name: Name, data: Data) -> Bool {
     }
     :txt(value) => any it in plan.texts { it.name == name and it.value == value }
     :ptr(target) => any it in plan.pointers { it.name == name and it.target == target }
+    :sshfp(sshfp) => any it in plan.sshfp_records {
+      it.name == name
+        and it.algorithm == sshfp.algorithm
+        and it.fingerprint_type == sshfp.fingerprint_type
+        and hex.read(it.fingerprint) == sshfp.fingerprint
+    }
+    :tlsa(tlsa) => any it in plan.tlsa_records {
+      it.name == name
+        and it.usage == tlsa.usage
+        and it.selector == tlsa.selector
+        and it.matching_type == tlsa.matching_type
+        and hex.read(it.data) == tlsa.data
+    }
     :caa(caa) => any it in plan.caa_records {
       it.name == name
         and it.flags == caa.flags

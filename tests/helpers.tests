@@ -2,8 +2,8 @@
 
 import addr { Addr }
 import zonefile {
-  AddressRange, Alias, CaaEntry, Delegation, Host, Mailbox, Name, Plan, Snapshot, Warning, Zone,
-  ZoneFile,
+  AddressRange, Alias, CaaEntry, Delegation, Host, Mailbox, Name, Plan, Snapshot, SshfpEntry,
+  TlsaEntry, Warning, Zone, ZoneFile,
 }
 
 pub fn address(text: Str) -> Addr { addr.parse(text) else panic("not an address") }
@@ -26,6 +26,16 @@ pub fn delegation(name: Str, server: Str) -> Delegation {
 
 pub fn caa(name: Str, tag: Str = "issue", value: Str = "ca.net") -> CaaEntry {
   CaaEntry { name: Name(name), tag, value }
+}
+
+pub const sha256: Text = "AB".repeat(32)
+
+pub fn sshfp(name: Str, fingerprint_type: u8 = 2, fingerprint: Str = sha256) -> SshfpEntry {
+  SshfpEntry { name: Name(name), algorithm: 4, fingerprint_type, fingerprint }
+}
+
+pub fn tlsa(name: Str, matching_type: u8 = 1, data: Str = sha256) -> TlsaEntry {
+  TlsaEntry { name: Name(name), usage: 3, selector: 1, matching_type, data }
 }
 
 // Returns the lines after $ORIGIN and the SOA record, with single spaces between their fields.

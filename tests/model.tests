@@ -3,7 +3,7 @@
 
 import addr { Addr }
 import zonefile {
-  BadRecord, Caa, CaaEntry, Data, Defect, Kind, Tag, Hidden, Mx, Name, Plan, Problem, Record,
+  BadRecord, Caa, Sshfp, Tlsa, Data, Defect, Kind, Tag, Hidden, Mx, Name, Plan, Problem, Record,
   Seconds, Soa, Srv, Zone,
 }
 import ./reader { Line }
@@ -83,6 +83,29 @@ fn readings(plan: Plan) -> List<Reading> {
     found.push(Reading { name: it.name, ttl: it.ttl, kind: :caa, index, data, defects })
   }
 
+  for index, it in plan.sshfp_records {
+    (fingerprint, defects) = digest(it.fingerprint, it.fingerprint_type, [(1, 20), (2, 32)])
+    data = Data.sshfp(Sshfp {
+      algorithm: it.algorithm,
+      fingerprint_type: it.fingerprint_type,
+      fingerprint,
+    })
+
+    found.push(Reading { name: it.name, ttl: it.ttl, kind: :sshfp, index, data, defects })
+  }
+
+  for index, it in plan.tlsa_records {
+    (bytes, defects) = digest(it.data, it.matching_type, [(1, 32), (2, 64)])
+    data = Data.tlsa(Tlsa {
+      usage: it.usage,
+      selector: it.selector,
+      matching_type: it.matching_type,
+      data: bytes,
+    })
+
+    found.push(Reading { name: it.name, ttl: it.ttl, kind: :tlsa, index, data, defects })
+  }
+
   for edit reading in found {
     if reading.data is some(data) and wire_form(data).size > 65_535 {
       reading.defects.push(:too_long)
@@ -92,8 +115,33 @@ fn readings(plan: Plan) -> List<Reading> {
   found
 }
 
+fn digest(text: Str, digest_type: u8, sizes: [(u8, Int)]) -> (List<u8>, List<Defect>) {
+  bytes = from_hex(text) else return ([], [:bad_hex])
+  for (listed, size) in sizes {
+    if listed == digest_type and bytes.size != size {
+      return (bytes, [:wrong_size(bytes.size, size)])
+    }
+  }
+
+  (bytes, if bytes.is_empty() { [:empty_digest] } else { [] })
+}
+
+fn from_hex(text: Str) -> List<u8>? {
+  var bytes = List<u8>()
+  for pair in text.words().list().join("").bytes.chunks(2) {
+    if pair.size != 2 { return none }
+    bytes.push(u8(try pair.parse_digits(16)))
+  }
+
+  bytes
+}
+
+fn to_hex(bytes: [u8]) -> Text { bytes.map(byte => byte.hex(2)).join("").upper_ascii() }
+
 fn wire_form(data: Data) -> List<u8> {
   match data {
+    :sshfp(it) => concat([[it.algorithm, it.fingerprint_type], it.fingerprint])
+    :tlsa(it) => concat([[it.usage, it.selector, it.matching_type], it.data])
     :caa(caa) => concat([[caa.flags, u8(caa.tag.size)], caa.tag, caa.value])
     else => panic("not a type that's sorted by its wire form")
   }
@@ -292,7 +340,9 @@ fn settle(wishes: [Wish], zone: Zone) -> List<Record> {
   )
 }
 
-const kinds: List<Text> = ["SOA", "NS", "A", "AAAA", "CNAME", "MX", "SRV", "TXT", "PTR", "CAA"]
+const kinds: List<Text> = [
+  "SOA", "NS", "A", "AAAA", "CNAME", "MX", "SRV", "TXT", "PTR", "SSHFP", "TLSA", "CAA",
+]
 
 fn kind_of(data: Data) -> Text {
   match data {
@@ -304,6 +354,8 @@ fn kind_of(data: Data) -> Text {
     :srv(_) => "SRV"
     :txt(_) => "TXT"
     :ptr(_) => "PTR"
+    :sshfp(_) => "SSHFP"
+    :tlsa(_) => "TLSA"
     :caa(_) => "CAA"
   }
 }
@@ -336,6 +388,8 @@ pub fn line_of(record: Record) -> Line {
     :mx(mx) => "{mx.preference} {mx.server}"
     :srv(srv) => "{srv.priority} {srv.weight} {srv.port} {srv.target}"
     :txt(text) => "{text}"
+    :sshfp(it) => "{it.algorithm} {it.fingerprint_type} {to_hex(it.fingerprint)}"
+    :tlsa(it) => "{it.usage} {it.selector} {it.matching_type} {to_hex(it.data)}"
     :caa(caa) => "{caa.flags} {caa.tag} {caa.value}"
   }
 

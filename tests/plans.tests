@@ -2,8 +2,8 @@
 
 import addr { Addr }
 import zonefile {
-  Alias, CaaEntry, Delegation, Host, MailServer, Name, Plan, Pointer, Service, TextEntry, Timers,
-  Zone,
+  Alias, CaaEntry, Delegation, Host, MailServer, Name, Plan, Pointer, Service, SshfpEntry,
+  TlsaEntry, TextEntry, Timers, Zone,
 }
 import ./helpers { address, host, ranged_zone, zone }
 
@@ -70,6 +70,20 @@ pub table Property | flags: u8 | tag: Str | value: Str {
   bad              | 0         | "is-sue" | ""
 }
 
+// Hex that's `piece` repeated, and the fingerprint, matching or digest type that it's said to be.
+pub table Digest | digest_type: u8 | piece: Str | repeats: Size {
+  sha256         | 2               | "ab"       | 32
+  respelled      | 2               | "A B"      | 32
+  type_one       | 1               | "0f"       | 32
+  short          | 9               | "b0"       | 1
+  long           | 9               | "0a"       | 2
+  empty          | 0               | " "        | 1
+  odd            | 9               | "a"        | 3
+}
+
+fn Digest.hex(self) -> Text { @piece.repeat(@repeats) }
+
+pub type Small = u8 where it <= 2
 pub type Ttl = Int where 0 <= it <= 3
 pub type Few<T> = List<T> where it.size <= 2
 
@@ -87,6 +101,8 @@ pub type Item =
   | service(Place, targets: Few<(Number, Number, Number, Place)>, ttl: Ttl?)
   | text(Place, Number, ttl: Ttl?)
   | caa(Place, Few<Property>, ttl: Ttl?)
+  | sshfp(Place, Few<(Small, Digest)>, ttl: Ttl?)
+  | tlsa(Place, Few<(Small, Small, Digest)>, ttl: Ttl?)
 
 pub type Items = List<Item> where it.size <= 24
 
@@ -169,6 +185,25 @@ fn add(edit plan: Plan, item: Item) {
     }
     :text(at, number, ttl) =>
       plan.texts.push(TextEntry { name: at.full_name(), value: "v={number.value}; \"é\"", ttl })
+    :sshfp(at, keys, ttl) => for (algorithm, digest) in keys {
+      plan.sshfp_records.push(SshfpEntry {
+        name: at.full_name(),
+        algorithm,
+        fingerprint_type: digest.digest_type,
+        fingerprint: digest.hex(),
+        ttl,
+      })
+    }
+    :tlsa(at, pins, ttl) => for (usage, selector, digest) in pins {
+      plan.tlsa_records.push(TlsaEntry {
+        name: at.full_name(),
+        usage,
+        selector,
+        matching_type: digest.digest_type,
+        data: digest.hex(),
+        ttl,
+      })
+    }
     :caa(at, properties, ttl) => for it in properties {
       plan.caa_records.push(CaaEntry {
         name: at.full_name(),
