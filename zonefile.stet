@@ -34,6 +34,7 @@ pub type Delegation = plans.Delegation
 pub type CaaEntry = plans.CaaEntry
 pub type SshfpEntry = plans.SshfpEntry
 pub type TlsaEntry = plans.TlsaEntry
+pub type DsEntry = plans.DsEntry
 
 // The values in a plan.
 pub type AddressRange = plans.AddressRange
@@ -57,6 +58,7 @@ pub type Caa = records.Caa
 pub type Tag = records.Tag
 pub type Sshfp = records.Sshfp
 pub type Tlsa = records.Tlsa
+pub type Ds = records.Ds
 
 // What `find_warnings` returns.
 pub type Warning = warnings.Warning

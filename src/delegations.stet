@@ -196,7 +196,11 @@ pub fn delegates(record: Record, origin: Name) -> Bool {
 }
 
 fn covering_cut(record: Record, cuts: Domains) -> Name? {
-  if record.data is :ns(_) { cuts.closest_above(record.name) } else { cuts.closest(record.name) }
+  if record.data.belongs_to_parent() {
+    cuts.closest_above(record.name)
+  } else {
+    cuts.closest(record.name)
+  }
 }
 
 // A delegation beneath another is hidden too, so only the outermost one has any effect.

@@ -2,7 +2,8 @@
 
 import ./delegations { needed_server }
 import ./entries {
-  Entry, address_entries, check_servers, delegation_entries, described_entries, is_entered,
+  Entry, address_entries, check_servers, delegation_entries, described_entries, ds_entries,
+  is_entered,
 }
 import ./names { Domains, Name }
 import ./plan { Host, Plan, Zone }
@@ -49,6 +50,10 @@ pub fn assign(plan: Plan) -> Map<Name, Draft> fails Problem {
   _ = place(edit drafts, plan.zones, derived_pointers(plan, Ranges(plan.zones)))
   if place(edit drafts, plan.zones, delegation_entries(plan)) is some(name) {
     fail :no_parent_zone(name)
+  }
+
+  if place(edit drafts, plan.zones, ds_entries(plan)) is some(name) {
+    fail :ds_without_parent(name)
   }
 
   hosts = plan.hosts.group_by(host => host.name)
@@ -222,7 +227,11 @@ fn home_of(entry: Entry, origins: Domains, zones: ProofOnly<List<Zone>>) -> Name
   claim (result is not none) == rules.has_home(zones, entry.name, entry.data)
   claim (result is none) == rules.is_outside(zones, entry.name, entry.data)
 
-  if entry.data is :ns(_) { origins.closest_above(entry.name) } else { origins.closest(entry.name) }
+  if entry.data.belongs_to_parent() {
+    origins.closest_above(entry.name)
+  } else {
+    origins.closest(entry.name)
+  }
 }
 
 fn Draft.add(edit self, take entry: Entry) { @records.push(entry.to_record(@default_ttl)) }

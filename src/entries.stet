@@ -2,7 +2,9 @@
 
 import ./fields
 import ./names { Domains, Name }
-import ./plan { CaaEntry, Delegation, Host, MailServer, Plan, Service, SshfpEntry, TlsaEntry, Zone }
+import ./plan {
+  CaaEntry, Delegation, DsEntry, Host, MailServer, Plan, Service, SshfpEntry, TlsaEntry, Zone,
+}
 import ./problems { BadRecord, Problem }
 import ./records { Data, Mx, Record, Seconds, Srv }
 import ./refusals
@@ -20,18 +22,18 @@ pub spec fn is_entered(name: Name, data: Data, entries: [Entry]) -> Bool {
   any entry in entries { entry.name == name and entry.data == data }
 }
 
-// Returns all that the plan describes, apart from its zones and delegations.
+// Returns all that the plan describes, apart from its zones, delegations and DS records.
 pub fn described_entries(plan: Plan) -> List<Entry> fails Problem {
   claim if fails problem { refusals.is_fault(problem, plan) }
   claim if succeeds {
     every entry in result {
-      entry.data is not :ns(_) and rules.describes(plan, entry.name, entry.data)
+      entry.data is not :ns(_) | :ds(_) and rules.describes(plan, entry.name, entry.data)
     }
   }
 
   claim if succeeds {
     every record: Record {
-      if record.data is not :ns(_) and rules.describes(plan, record.name, record.data) {
+      if record.data is not :ns(_) | :ds(_) and rules.describes(plan, record.name, record.data) {
         is_entered(record.name, record.data, result)
       }
     }
@@ -99,6 +101,18 @@ fn sshfp_entry(given: SshfpEntry, index: Int) -> Entry fails Problem {
 fn tlsa_entry(given: TlsaEntry, index: Int) -> Entry fails Problem {
   data = fields.tlsa_data(given) catch defect {
     fail :bad_record(BadRecord { name: given.name, kind: :tlsa, index, defect })
+  }
+
+  Entry { name: given.name, ttl: given.ttl, data }
+}
+
+pub fn ds_entries(plan: Plan) -> List<Entry> fails Problem {
+  List.filled_by(plan.ds_records.size, at => ds_entry(plan.ds_records[at], at))
+}
+
+fn ds_entry(given: DsEntry, index: Int) -> Entry fails Problem {
+  data = fields.ds_data(given) catch defect {
+    fail :bad_record(BadRecord { name: given.name, kind: :ds, index, defect })
   }
 
   Entry { name: given.name, ttl: given.ttl, data }

@@ -1,9 +1,9 @@
 // Checks the fields of the entries that a plan can get wrong, and gives each its one spelling.
 
 import ./hex
-import ./plan { CaaEntry, SshfpEntry, TlsaEntry }
+import ./plan { CaaEntry, DsEntry, SshfpEntry, TlsaEntry }
 import ./problems { Defect }
-import ./records { Caa, Data, Kind, Sshfp, Tag, Tlsa }
+import ./records { Caa, Data, Ds, Kind, Sshfp, Tag, Tlsa }
 import ./wire
 
 pub fn caa_data(entry: CaaEntry) -> Data fails Defect {
@@ -23,12 +23,21 @@ pub fn tlsa_data(entry: TlsaEntry) -> Data fails Defect {
   fitting(:tlsa(Tlsa { usage, selector, matching_type, data }))
 }
 
+pub fn ds_data(entry: DsEntry) -> Data fails Defect {
+  DsEntry { key_tag, algorithm, digest_type, .. } = entry
+  digest = read_digest(entry.digest, digest_size(:ds, digest_type))
+  fitting(:ds(Ds { key_tag, algorithm, digest_type, digest }))
+}
+
 // How many bytes a fingerprint, matching or digest type needs, if it's one that's known.
 table digest_size(kind: Kind, digest_type: u8) -> Int? {
   :sshfp | 1 => 20
   :sshfp | 2 => 32
   :tlsa  | 1 => 32
   :tlsa  | 2 => 64
+  :ds    | 1 => 20
+  :ds    | 2 => 32
+  :ds    | 4 => 48
   _      | _ => none
 }
 

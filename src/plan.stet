@@ -19,6 +19,7 @@ pub data Plan {
   caa_records: List<CaaEntry> = [],
   sshfp_records: List<SshfpEntry> = [],
   tlsa_records: List<TlsaEntry> = [],
+  ds_records: List<DsEntry> = [],
 }
 
 Plan is Json
@@ -89,5 +90,16 @@ pub data TlsaEntry {
   selector: u8,
   matching_type: u8,
   data: Text,
+  ttl: Seconds? = none,
+}
+
+// The digest of a signed subdomain's key (RFC 4034), in hex. It's written in the zone above `name`,
+// beside the delegation.
+pub data DsEntry {
+  name: Name,
+  key_tag: u16,
+  algorithm: u8,
+  digest_type: u8,
+  digest: Text,
   ttl: Seconds? = none,
 }

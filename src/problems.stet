@@ -20,6 +20,8 @@ pub type Problem =
   | range_name_too_long(Name)
   | overlapping_ranges(Name, Name)
   | bad_record(BadRecord)
+  | ds_without_parent(Name)
+  | ds_without_delegation(Name)
 
 pub Problem is Shown {
   fn text(self) -> Text {
@@ -42,6 +44,8 @@ pub Problem is Shown {
         "the range of the zone {name} would make a name of over 253 bytes"
       :overlapping_ranges(name, other) => "the range of the zone {name} overlaps that of {other}"
       :bad_record(bad) => "{bad}"
+      :ds_without_parent(name) => "none of the plan's zones is above the DS record of {name}"
+      :ds_without_delegation(name) => "{name} has a DS record, but isn't delegated"
     }
   }
 }

@@ -29,6 +29,7 @@ pub data Srv { priority: u16, weight: u16, port: u16, target: Name }
 pub data Caa { flags: u8, tag: Tag, value: Text }
 pub data Sshfp { algorithm: u8, fingerprint_type: u8, fingerprint: List<u8> }
 pub data Tlsa { usage: u8, selector: u8, matching_type: u8, data: List<u8> }
+pub data Ds { key_tag: u16, algorithm: u8, digest_type: u8, digest: List<u8> }
 
 // An `address` is an A or an AAAA record, according to its family.
 pub type Data =
@@ -40,6 +41,7 @@ pub type Data =
   | srv(Srv)
   | txt(TextValue)
   | ptr(Name)
+  | ds(Ds)
   | sshfp(Sshfp)
   | tlsa(Tlsa)
   | caa(Caa)
@@ -57,6 +59,7 @@ pub table Kind | mnemonic: Str {
   srv          | "SRV"
   txt          | "TXT"
   ptr          | "PTR"
+  ds           | "DS"
   sshfp        | "SSHFP"
   tlsa         | "TLSA"
   caa          | "CAA"
@@ -73,11 +76,15 @@ pub fn Data.kind(self) -> Kind {
     :srv(_) => :srv
     :txt(_) => :txt
     :ptr(_) => :ptr
+    :ds(_) => :ds
     :sshfp(_) => :sshfp
     :tlsa(_) => :tlsa
     :caa(_) => :caa
   }
 }
+
+// Whether a record that's at a zone's boundary belongs to the zone above it.
+internal fn Data.belongs_to_parent(self) -> Bool { self is :ns(_) | :ds(_) }
 
 // Returns the records in order and without repeats. Those that share a name and a type all get the
 // lowest of their TTLs, since DNS allows them only one (RFC 2181, section 5.2).
@@ -140,6 +147,7 @@ fn Data.sort_key(self) -> List<u8> {
     ])
     :txt(value) => copy value.bytes
     // The rest are in wire form.
+    :ds(ds) => concat([ds.key_tag.be_bytes(), [ds.algorithm, ds.digest_type], ds.digest])
     :sshfp(sshfp) => concat([[sshfp.algorithm, sshfp.fingerprint_type], sshfp.fingerprint])
     :tlsa(tlsa) => concat([[tlsa.usage, tlsa.selector, tlsa.matching_type], tlsa.data])
     :caa(caa) => concat([[caa.flags, u8(caa.tag.size)], caa.tag, caa.value])

@@ -2,7 +2,7 @@
 
 import ./hex
 import ./names { Name }
-import ./plan { AddressRange, CaaEntry, Plan, SshfpEntry, TlsaEntry, Zone }
+import ./plan { AddressRange, CaaEntry, DsEntry, Plan, SshfpEntry, TlsaEntry, Zone }
 import ./problems { BadRecord, Defect, Problem }
 import ./records { Data, Record }
 import ./rules { belongs_in, describes, encloses, has_home }
@@ -41,6 +41,9 @@ pub spec fn is_fault(problem: Problem, plan: Plan) -> Bool {
       | :range_name_too_long(_)
       | :overlapping_ranges(_, _) => is_range_fault(problem, plan.zones)
     :bad_record(bad) => is_record_fault(bad, plan)
+    :ds_without_parent(name) => (any it in plan.ds_records { it.name == name })
+      and every zone in plan.zones { zone.origin == name or not name.is_within(zone.origin) }
+    :ds_without_delegation(name) => lacks_delegation(name, plan)
   }
 }
 
@@ -55,6 +58,9 @@ pub spec fn is_record_fault(bad: BadRecord, plan: Plan) -> Bool {
     :tlsa => plan.tlsa_records.get(bad.index) is some(it)
       and it.name == bad.name
       and is_tlsa_defect(bad.defect, it)
+    :ds => plan.ds_records.get(bad.index) is some(it)
+      and it.name == bad.name
+      and is_ds_defect(bad.defect, it)
     else => false
   }
 }
@@ -86,6 +92,17 @@ pub spec fn is_tlsa_defect(defect: Defect, entry: TlsaEntry) -> Bool {
   }
 
   is_digest_defect(defect, entry.data, size, 3)
+}
+
+pub spec fn is_ds_defect(defect: Defect, entry: DsEntry) -> Bool {
+  size: Int? = match entry.digest_type {
+    1 => 20
+    2 => 32
+    4 => 48
+    else => none
+  }
+
+  is_digest_defect(defect, entry.digest, size, 4)
 }
 
 // `header_size` is how many bytes of the record's data come before the digest.
@@ -149,6 +166,18 @@ pub spec fn lacks_address(server: Name, plan: Plan) -> Bool {
         record.data is :ns(target) and target == server and is_visible(record, zone, plan)
       }
     }
+}
+
+// Whether a DS record that isn't hidden has this name, and its zone has no delegation there.
+pub spec fn lacks_delegation(name: Name, plan: Plan) -> Bool {
+  any zone in plan.zones {
+    (any ds: Record {
+      ds.name == name and ds.data is :ds(_) and is_visible(ds, zone, plan)
+    })
+      and every cut: Record {
+        if cut.name == name and cut.data is :ns(_) { not belongs_in(zone, plan, name, cut.data) }
+      }
+  }
 }
 
 // Whether an alias that isn't hidden has a rival for this name.

@@ -26,6 +26,13 @@ pub spec fn describes(plan: Plan, name: Name, data: Data) -> Bool {
     }
     :txt(value) => any it in plan.texts { it.name == name and it.value == value }
     :ptr(target) => any it in plan.pointers { it.name == name and it.target == target }
+    :ds(ds) => any it in plan.ds_records {
+      it.name == name
+        and it.key_tag == ds.key_tag
+        and it.algorithm == ds.algorithm
+        and it.digest_type == ds.digest_type
+        and hex.read(it.digest) == ds.digest
+    }
     :sshfp(sshfp) => any it in plan.sshfp_records {
       it.name == name
         and it.algorithm == sshfp.algorithm
@@ -66,9 +73,9 @@ pub spec fn delegates_zone(plan: Plan, name: Name, data: Data) -> Bool {
 }
 
 // Whether a record is on the far side of a zone's boundary. The NS records that make a boundary are
-// on its near side.
+// on its near side, and so are its DS records.
 pub spec fn encloses(boundary: Name, name: Name, data: Data) -> Bool {
-  name.is_within(boundary) and not (data is :ns(_) and name == boundary)
+  name.is_within(boundary) and not (data is :ns(_) | :ds(_) and name == boundary)
 }
 
 // Whether no zone is closer to the record than `origin`.
@@ -153,13 +160,13 @@ pub spec fn names_server(contents: [Record], server: Name) -> Bool {
   any record in contents { record.data is :ns(target) and target == server }
 }
 
-// A delegation covers everything at or beneath its name, apart from its own NS records.
+// A delegation covers everything at or beneath its name, apart from its own NS and DS records.
 pub spec fn is_covered(record: Record, origin: Name, contents: [Record]) -> Bool {
   any cut in contents {
     cut.data is :ns(_)
       and cut.name != origin
       and record.name.is_within(cut.name)
-      and not (record.data is :ns(_) and record.name == cut.name)
+      and not (record.data is :ns(_) | :ds(_) and record.name == cut.name)
   }
 }
 

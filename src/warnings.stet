@@ -97,7 +97,7 @@ fn judged_target(data: Data) -> Name? {
     :ns(target) | :cname(target) => target
     :mx(mx) => mx.server
     :srv(srv) => srv.target
-    :soa(_) | :address(_) | :txt(_) | :ptr(_) | :sshfp(_) | :tlsa(_) | :caa(_) => none
+    :soa(_) | :address(_) | :txt(_) | :ptr(_) | :ds(_) | :sshfp(_) | :tlsa(_) | :caa(_) => none
   }
 }
 

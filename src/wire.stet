@@ -76,6 +76,7 @@ pub fn data_size(data: Data) -> Int {
     :srv(srv) => 6 + name_size(srv.target)
     // Each string has a byte for its length, and an empty value still needs one string.
     :txt(value) => value.size + max(value.size.ceil_div(strings.max_string_size), 1)
+    :ds(ds) => 4 + ds.digest.size
     :sshfp(sshfp) => 2 + sshfp.fingerprint.size
     :tlsa(tlsa) => 3 + tlsa.data.size
     :caa(caa) => 2 + caa.tag.size + caa.value.size

@@ -33,6 +33,7 @@ fn data_text(data: Data, origin: Name, serial: u32) -> Text {
     :mx(mx) => "{mx.preference} {mx.server.relative_to(origin)}"
     :srv(srv) => "{srv.priority} {srv.weight} {srv.port} {srv.target.relative_to(origin)}"
     :txt(value) => strings.quote_text(value)
+    :ds(ds) => "{ds.key_tag} {ds.algorithm} {ds.digest_type} {hex.write(ds.digest)}"
     :sshfp(sshfp) => "{sshfp.algorithm} {sshfp.fingerprint_type} {hex.write(sshfp.fingerprint)}"
     :tlsa(tlsa) => "{tlsa.usage} {tlsa.selector} {tlsa.matching_type} {hex.write(tlsa.data)}"
     :caa(caa) => "{caa.flags} {caa.tag} {strings.quote(caa.value)}"

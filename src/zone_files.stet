@@ -1,6 +1,7 @@
 // A finished zone. Only this module can make one, so its claims hold for every file that's
 // returned.
 
+import ./delegations { delegates }
 import ./names { Name }
 import ./problems { Problem }
 import ./records { Record }
@@ -11,6 +12,7 @@ import ./writer
 pub type ZoneFile { pub readonly snapshot: Snapshot, pub readonly is_changed: Bool }
   claim aliases_stand_alone(@snapshot.records)
   claim has_soa(@snapshot.origin, @snapshot.records)
+  claim ds_records_are_delegated(@snapshot.origin, @snapshot.records)
 
 ZoneFile is Equal
 
@@ -19,9 +21,14 @@ ZoneFile is Equal
 pub fn finish(origin: Name, take contents: List<Record>, previous: read Snapshot?) -> ZoneFile
     fails Problem {
   proved require has_soa(origin, contents)
-  claim fails == not aliases_stand_alone(old contents)
+  claim succeeds
+    == (aliases_stand_alone(old contents) and ds_records_are_delegated(origin, old contents))
   claim if fails problem {
-    problem is :alias_conflict(name) and has_conflict_at(name, old contents)
+    match problem {
+      :alias_conflict(name) => has_conflict_at(name, old contents)
+      :ds_without_delegation(name) => has_lone_ds_at(name, origin, old contents)
+      else => false
+    }
   }
 
   claim if succeeds {
@@ -32,6 +39,7 @@ pub fn finish(origin: Name, take contents: List<Record>, previous: read Snapshot
   }
 
   if find_alias_conflict(contents) is some(name) { fail :alias_conflict(name) }
+  if find_lone_ds(origin, contents) is some(name) { fail :ds_without_delegation(name) }
   serial = serials.choose_serial(contents, previous)
   ZoneFile {
     snapshot: Snapshot { origin, serial, records: contents },
@@ -74,4 +82,28 @@ fn find_alias_conflict(contents: [Record]) -> Name? {
   aliases =
     Map.of(contents.filter(record => record.data is :cname(_)), alias => (alias.name, alias))
   contents.first_where(record => aliases.get(record.name) is some(alias) and alias != record)?.name
+}
+
+// Whether each DS record is beside a delegation's NS records, and so not at the zone's own name.
+pub spec fn ds_records_are_delegated(origin: Name, contents: [Record]) -> Bool {
+  every ds in contents {
+    if ds.data is :ds(_) { is_delegation_at(ds.name, origin, contents) }
+  }
+}
+
+pub spec fn has_lone_ds_at(name: Name, origin: Name, contents: [Record]) -> Bool {
+  (any ds in contents { ds.name == name and ds.data is :ds(_) })
+    and not is_delegation_at(name, origin, contents)
+}
+
+pub spec fn is_delegation_at(name: Name, origin: Name, contents: [Record]) -> Bool {
+  name != origin and any ns in contents { ns.name == name and ns.data is :ns(_) }
+}
+
+fn find_lone_ds(origin: Name, contents: [Record]) -> Name? {
+  claim (result is none) == ds_records_are_delegated(origin, contents)
+  claim if result is some(name) { has_lone_ds_at(name, origin, contents) }
+
+  cuts = Set.of(contents.filter(record => delegates(record, origin)).map(record => record.name))
+  contents.first_where(record => record.data is :ds(_) and not cuts.has(record.name))?.name
 }

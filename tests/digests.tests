@@ -2,13 +2,17 @@
 
 import json
 import zonefile { Kind, MailServer, Name, Plan, Snapshot, build }
-import ./helpers { host, lines, refusal, sha256, sshfp, tlsa, warnings_of, zone }
+import ./helpers { delegation, ds, host, lines, refusal, sha256, sshfp, tlsa, warnings_of, zone }
 
 fn plan_with(kind: Kind, digest_type: u8, hex: Str) -> Plan {
   var plan = Plan { zones: [zone("example.com")] }
   match kind {
     :sshfp => plan.sshfp_records = [sshfp("web.example.com", digest_type, hex)]
     :tlsa => plan.tlsa_records = [tlsa("web.example.com", digest_type, hex)]
+    :ds => {
+      plan.delegations = [delegation("web.example.com", "ns.example.net")]
+      plan.ds_records = [ds("web.example.com", digest_type, hex)]
+    }
     else => panic("not a type with a digest")
   }
 
@@ -19,7 +23,7 @@ fn saying(kind: Kind, defect: Str) -> Text {
   "the {kind.mnemonic} record of web.example.com. ({kind.name}_records[0]) {defect}"
 }
 
-const kinds = [Kind.sshfp, :tlsa]
+const kinds = [Kind.sshfp, :tlsa, :ds]
 
 test "hex is written in upper case, and another spelling of it changes nothing" {
   var plan = Plan {
@@ -50,6 +54,9 @@ const listed: List<(Kind, u8, Int)> = [
   (:sshfp, 2, 32),
   (:tlsa, 1, 32),
   (:tlsa, 2, 64),
+  (:ds, 1, 20),
+  (:ds, 2, 32),
+  (:ds, 4, 48),
 ]
 
 test "a listed type needs just its size, and any other needs at least one byte" {
@@ -66,7 +73,7 @@ test "a listed type needs just its size, and any other needs at least one byte" 
 }
 
 test "the numbers before a digest count toward both limits on size" {
-  (kind, header_size) = each((Kind.sshfp, 2), (:tlsa, 3))
+  (kind, header_size) = each((Kind.sshfp, 2), (:tlsa, 3), (:ds, 4))
   size = each(65_490, 65_491, 65_535, 65_536)
   plan = plan_with(kind, 9, "ab".repeat(size - header_size))
   if size > 65_535 {

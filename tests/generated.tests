@@ -43,6 +43,22 @@ test "any two ranges are used or refused as the model says" {
   ]))
 }
 
+// Generated plans seldom have a DS record at a delegation, so this tries every way to divide a
+// branch.
+test "a DS record is published, hidden or refused as the model says" {
+  branch = [Place.a, :in_a, :deep]
+  var items: List<Item> = [
+    :ds(each(Place.top, :a, :in_a, :deep, :root), [(:high, 1, :short), (:low, 2, :sha256)], none),
+  ]
+  for place in branch {
+    if each(false, true) { items.push(:child_zone(place, [:first], none, 1)) }
+    if each(false, true) { items.push(:delegate(place, [:first], 2)) }
+  }
+
+  if each(false, true) { items.push(:root_zone) }
+  _ = compare_with_model(plan_of(items))
+}
+
 // Generated plans seldom have a long chain of aliases, so this tries all the ways to link three.
 test "any three aliases get the warnings that the model says" {
   var items: List<Item> = [

@@ -2,8 +2,8 @@
 
 import addr { Addr }
 import zonefile {
-  AddressRange, Alias, CaaEntry, Delegation, Host, Mailbox, Name, Plan, Snapshot, SshfpEntry,
-  TlsaEntry, Warning, Zone, ZoneFile,
+  AddressRange, Alias, CaaEntry, Delegation, DsEntry, Host, Mailbox, Name, Plan, Snapshot,
+  SshfpEntry, TlsaEntry, Warning, Zone, ZoneFile,
 }
 
 pub fn address(text: Str) -> Addr { addr.parse(text) else panic("not an address") }
@@ -36,6 +36,10 @@ pub fn sshfp(name: Str, fingerprint_type: u8 = 2, fingerprint: Str = sha256) -> 
 
 pub fn tlsa(name: Str, matching_type: u8 = 1, data: Str = sha256) -> TlsaEntry {
   TlsaEntry { name: Name(name), usage: 3, selector: 1, matching_type, data }
+}
+
+pub fn ds(name: Str, digest_type: u8 = 2, digest: Str = sha256) -> DsEntry {
+  DsEntry { name: Name(name), key_tag: 12345, algorithm: 13, digest_type, digest }
 }
 
 // Returns the lines after $ORIGIN and the SOA record, with single spaces between their fields.

@@ -3,7 +3,7 @@
 
 import addr { Addr }
 import zonefile {
-  BadRecord, Caa, Sshfp, Tlsa, Data, Defect, Kind, Tag, Hidden, Mx, Name, Plan, Problem, Record,
+  BadRecord, Caa, Sshfp, Tlsa, Data, Defect, Ds, Kind, Tag, Hidden, Mx, Name, Plan, Problem, Record,
   Seconds, Soa, Srv, Zone,
 }
 import ./reader { Line }
@@ -106,6 +106,18 @@ fn readings(plan: Plan) -> List<Reading> {
     found.push(Reading { name: it.name, ttl: it.ttl, kind: :tlsa, index, data, defects })
   }
 
+  for index, it in plan.ds_records {
+    (bytes, defects) = digest(it.digest, it.digest_type, [(1, 20), (2, 32), (4, 48)])
+    data = Data.ds(Ds {
+      key_tag: it.key_tag,
+      algorithm: it.algorithm,
+      digest_type: it.digest_type,
+      digest: bytes,
+    })
+
+    found.push(Reading { name: it.name, ttl: it.ttl, kind: :ds, index, data, defects })
+  }
+
   for edit reading in found {
     if reading.data is some(data) and wire_form(data).size > 65_535 {
       reading.defects.push(:too_long)
@@ -140,6 +152,10 @@ fn to_hex(bytes: [u8]) -> Text { bytes.map(byte => byte.hex(2)).join("").upper_a
 
 fn wire_form(data: Data) -> List<u8> {
   match data {
+    :ds(it) => concat([
+      [u8(it.key_tag / 256), u8(it.key_tag % 256), it.algorithm, it.digest_type],
+      it.digest,
+    ])
     :sshfp(it) => concat([[it.algorithm, it.fingerprint_type], it.fingerprint])
     :tlsa(it) => concat([[it.usage, it.selector, it.matching_type], it.data])
     :caa(caa) => concat([[caa.flags, u8(caa.tag.size)], caa.tag, caa.value])
@@ -262,7 +278,13 @@ fn faults(plan: Plan) -> List<Problem> {
 
   for wish in described(plan) {
     if wish.data is not :ns(_) and home_of(wish, plan) is none {
-      found.push(:outside_every_zone(wish.name))
+      found.push(
+        if wish.data is :ds(_) {
+          :ds_without_parent(wish.name)
+        } else {
+          :outside_every_zone(wish.name)
+        }
+      )
     }
   }
 
@@ -281,9 +303,10 @@ fn home_of(wish: Wish, plan: Plan) -> Name? {
 }
 
 // Whether a wish is on the far side of a boundary. The NS records that make one are on its near
-// side.
+// side, and so are its DS records.
 fn encloses(boundary: Name, wish: Wish) -> Bool {
-  is_at_or_below(wish.name, boundary) and not (wish.data is :ns(_) and wish.name == boundary)
+  is_at_or_below(wish.name, boundary)
+    and not (wish.data is :ns(_) | :ds(_) and wish.name == boundary)
 }
 
 fn Expected.add_zone(edit self, zone: Zone, plan: Plan, wishes: [Wish]) {
@@ -310,6 +333,10 @@ fn Expected.add_zone(edit self, zone: Zone, plan: Plan, wishes: [Wish]) {
     if wish.data is :cname(_)
         and shown.any(other => other.name == wish.name and other.data != wish.data) {
       @problems.push(:alias_conflict(wish.name))
+    }
+
+    if wish.data is :ds(_) and not cuts.has(wish.name) {
+      @problems.push(:ds_without_delegation(wish.name))
     }
   }
 
@@ -341,7 +368,7 @@ fn settle(wishes: [Wish], zone: Zone) -> List<Record> {
 }
 
 const kinds: List<Text> = [
-  "SOA", "NS", "A", "AAAA", "CNAME", "MX", "SRV", "TXT", "PTR", "SSHFP", "TLSA", "CAA",
+  "SOA", "NS", "A", "AAAA", "CNAME", "MX", "SRV", "TXT", "PTR", "DS", "SSHFP", "TLSA", "CAA",
 ]
 
 fn kind_of(data: Data) -> Text {
@@ -354,6 +381,7 @@ fn kind_of(data: Data) -> Text {
     :srv(_) => "SRV"
     :txt(_) => "TXT"
     :ptr(_) => "PTR"
+    :ds(_) => "DS"
     :sshfp(_) => "SSHFP"
     :tlsa(_) => "TLSA"
     :caa(_) => "CAA"
@@ -388,6 +416,7 @@ pub fn line_of(record: Record) -> Line {
     :mx(mx) => "{mx.preference} {mx.server}"
     :srv(srv) => "{srv.priority} {srv.weight} {srv.port} {srv.target}"
     :txt(text) => "{text}"
+    :ds(it) => "{it.key_tag} {it.algorithm} {it.digest_type} {to_hex(it.digest)}"
     :sshfp(it) => "{it.algorithm} {it.fingerprint_type} {to_hex(it.fingerprint)}"
     :tlsa(it) => "{it.usage} {it.selector} {it.matching_type} {to_hex(it.data)}"
     :caa(caa) => "{caa.flags} {caa.tag} {caa.value}"

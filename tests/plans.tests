@@ -2,7 +2,7 @@
 
 import addr { Addr }
 import zonefile {
-  Alias, CaaEntry, Delegation, Host, MailServer, Name, Plan, Pointer, Service, SshfpEntry,
+  Alias, CaaEntry, Delegation, DsEntry, Host, MailServer, Name, Plan, Pointer, Service, SshfpEntry,
   TlsaEntry, TextEntry, Timers, Zone,
 }
 import ./helpers { address, host, ranged_zone, zone }
@@ -103,6 +103,7 @@ pub type Item =
   | caa(Place, Few<Property>, ttl: Ttl?)
   | sshfp(Place, Few<(Small, Digest)>, ttl: Ttl?)
   | tlsa(Place, Few<(Small, Small, Digest)>, ttl: Ttl?)
+  | ds(Place, Few<(Number, Small, Digest)>, ttl: Ttl?)
 
 pub type Items = List<Item> where it.size <= 24
 
@@ -201,6 +202,16 @@ fn add(edit plan: Plan, item: Item) {
         selector,
         matching_type: digest.digest_type,
         data: digest.hex(),
+        ttl,
+      })
+    }
+    :ds(at, keys, ttl) => for (key_tag, algorithm, digest) in keys {
+      plan.ds_records.push(DsEntry {
+        name: at.full_name(),
+        key_tag: key_tag.value,
+        algorithm,
+        digest_type: digest.digest_type,
+        digest: digest.hex(),
         ttl,
       })
     }

@@ -25,7 +25,7 @@ fn read_line(row: Str, origin: Str) -> Line {
       fields = [strings.flatten().into_text() else panic("not UTF-8")]
     }
     "SOA" => fields = [expand(fields[0], origin), expand(fields[1], origin)] + fields[3..]
-    "A" | "AAAA" | "SSHFP" | "TLSA" => {}
+    "A" | "AAAA" | "DS" | "SSHFP" | "TLSA" => {}
     "CAA" => {
       [flags, tag, quoted] = rest.words_n(3) else panic("not a CAA record")
       [value] = read_strings(quoted) else panic("not one string")
