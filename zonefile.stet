@@ -35,6 +35,7 @@ pub type CaaEntry = plans.CaaEntry
 pub type SshfpEntry = plans.SshfpEntry
 pub type TlsaEntry = plans.TlsaEntry
 pub type DsEntry = plans.DsEntry
+pub type OtherEntry = plans.OtherEntry
 
 // The values in a plan.
 pub type AddressRange = plans.AddressRange
@@ -51,6 +52,7 @@ pub type Snapshot = serials.Snapshot
 pub type Record = records.Record
 pub type Data = records.Data
 pub type Kind = records.Kind
+pub type RecordType = records.RecordType
 pub type Soa = records.Soa
 pub type Mx = records.Mx
 pub type Srv = records.Srv
@@ -59,6 +61,7 @@ pub type Tag = records.Tag
 pub type Sshfp = records.Sshfp
 pub type Tlsa = records.Tlsa
 pub type Ds = records.Ds
+pub type Other = records.Other
 
 // What `find_warnings` returns.
 pub type Warning = warnings.Warning

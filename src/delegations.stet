@@ -12,7 +12,7 @@ pub data Hidden { zone: Name, delegation: Name, record: Record }
 
 pub Hidden is Shown {
   fn text(self) -> Text {
-    "the {@record.data.kind().mnemonic} record of {@record.name} is left out of {@zone}, "
+    "the {@record.data.record_type()} record of {@record.name} is left out of {@zone}, "
       + "since {@delegation} is delegated"
   }
 }

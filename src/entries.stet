@@ -3,10 +3,11 @@
 import ./fields
 import ./names { Domains, Name }
 import ./plan {
-  CaaEntry, Delegation, DsEntry, Host, MailServer, Plan, Service, SshfpEntry, TlsaEntry, Zone,
+  CaaEntry, Delegation, DsEntry, Host, MailServer, OtherEntry, Plan, Service, SshfpEntry, TlsaEntry,
+  Zone,
 }
-import ./problems { BadRecord, Problem }
-import ./records { Data, Mx, Record, Seconds, Srv }
+import ./problems { BadRecord, Defect, Problem }
+import ./records { Data, Mx, Record, RecordType, Seconds, Srv }
 import ./refusals
 import ./rules
 
@@ -52,6 +53,7 @@ pub fn described_entries(plan: Plan) -> List<Entry> fails Problem {
   entries += List.filled_by(plan.caa_records.size, at => caa_entry(plan.caa_records[at], at))
   entries += List.filled_by(plan.sshfp_records.size, at => sshfp_entry(plan.sshfp_records[at], at))
   entries += List.filled_by(plan.tlsa_records.size, at => tlsa_entry(plan.tlsa_records[at], at))
+  entries += List.filled_by(plan.other_records.size, at => other_entry(plan.other_records[at], at))
   entries
 }
 
@@ -84,7 +86,7 @@ fn service_entry(service: Service) -> Entry {
 
 fn caa_entry(given: CaaEntry, index: Int) -> Entry fails Problem {
   data = fields.caa_data(given) catch defect {
-    fail :bad_record(BadRecord { name: given.name, kind: :caa, index, defect })
+    fail bad_record(given.name, RecordType { kind: :caa }, index, defect)
   }
 
   Entry { name: given.name, ttl: given.ttl, data }
@@ -92,7 +94,7 @@ fn caa_entry(given: CaaEntry, index: Int) -> Entry fails Problem {
 
 fn sshfp_entry(given: SshfpEntry, index: Int) -> Entry fails Problem {
   data = fields.sshfp_data(given) catch defect {
-    fail :bad_record(BadRecord { name: given.name, kind: :sshfp, index, defect })
+    fail bad_record(given.name, RecordType { kind: :sshfp }, index, defect)
   }
 
   Entry { name: given.name, ttl: given.ttl, data }
@@ -100,10 +102,22 @@ fn sshfp_entry(given: SshfpEntry, index: Int) -> Entry fails Problem {
 
 fn tlsa_entry(given: TlsaEntry, index: Int) -> Entry fails Problem {
   data = fields.tlsa_data(given) catch defect {
-    fail :bad_record(BadRecord { name: given.name, kind: :tlsa, index, defect })
+    fail bad_record(given.name, RecordType { kind: :tlsa }, index, defect)
   }
 
   Entry { name: given.name, ttl: given.ttl, data }
+}
+
+fn other_entry(given: OtherEntry, index: Int) -> Entry fails Problem {
+  data = fields.other_data(given) catch defect {
+    fail bad_record(given.name, RecordType { kind: :other, number: given.number }, index, defect)
+  }
+
+  Entry { name: given.name, ttl: given.ttl, data }
+}
+
+fn bad_record(name: Name, record_type: RecordType, index: Int, defect: Defect) -> Problem {
+  :bad_record(BadRecord { name, record_type, index, defect })
 }
 
 pub fn ds_entries(plan: Plan) -> List<Entry> fails Problem {
@@ -112,7 +126,7 @@ pub fn ds_entries(plan: Plan) -> List<Entry> fails Problem {
 
 fn ds_entry(given: DsEntry, index: Int) -> Entry fails Problem {
   data = fields.ds_data(given) catch defect {
-    fail :bad_record(BadRecord { name: given.name, kind: :ds, index, defect })
+    fail bad_record(given.name, RecordType { kind: :ds }, index, defect)
   }
 
   Entry { name: given.name, ttl: given.ttl, data }

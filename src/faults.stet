@@ -19,18 +19,21 @@ pub spec fn is_about_size(warning: Warning, zone: Snapshot) -> Bool {
   warning.zone == zone.origin
     and warning.target is none
     and warning.reason is :too_large
-    and wire.is_oversized(warning.name, warning.kind, zone.records)
+    and wire.is_oversized(warning.name, warning.record_type(), zone.records)
 }
 
 pub spec fn is_about_target(warning: Warning, zone: Snapshot, files: [ZoneFile]) -> Bool {
   warning.zone == zone.origin and warning.target is some(target) and any record in zone.records {
-    record.name == warning.name and record.data.kind() == warning.kind and match record.data {
-      :cname(name) => name == target and is_alias_fault(warning.reason, record.name, target, files)
-      :ns(name) => name == target and is_server_fault(warning.reason, target, files)
-      :mx(mx) => mx.server == target and is_server_fault(warning.reason, target, files)
-      :srv(srv) => srv.target == target and is_server_fault(warning.reason, target, files)
-      else => false
-    }
+    record.name == warning.name
+      and record.data.record_type() == warning.record_type()
+      and match record.data {
+        :cname(name) =>
+          name == target and is_alias_fault(warning.reason, record.name, target, files)
+        :ns(name) => name == target and is_server_fault(warning.reason, target, files)
+        :mx(mx) => mx.server == target and is_server_fault(warning.reason, target, files)
+        :srv(srv) => srv.target == target and is_server_fault(warning.reason, target, files)
+        else => false
+      }
   }
 }
 

@@ -1,9 +1,9 @@
 // Checks the fields of the entries that a plan can get wrong, and gives each its one spelling.
 
 import ./hex
-import ./plan { CaaEntry, DsEntry, SshfpEntry, TlsaEntry }
+import ./plan { CaaEntry, DsEntry, OtherEntry, SshfpEntry, TlsaEntry }
 import ./problems { Defect }
-import ./records { Caa, Data, Ds, Kind, Sshfp, Tag, Tlsa }
+import ./records { Caa, Data, Ds, Kind, Other, Sshfp, Tag, Tlsa }
 import ./wire
 
 pub fn caa_data(entry: CaaEntry) -> Data fails Defect {
@@ -27,6 +27,22 @@ pub fn ds_data(entry: DsEntry) -> Data fails Defect {
   DsEntry { key_tag, algorithm, digest_type, .. } = entry
   digest = read_digest(entry.digest, digest_size(:ds, digest_type))
   fitting(:ds(Ds { key_tag, algorithm, digest_type, digest }))
+}
+
+pub fn other_data(entry: OtherEntry) -> Data fails Defect {
+  number = entry.number
+  if Kind.all.first_where(kind => kind.number == number) is some(kind) { fail :has_own_form(kind) }
+  if is_reserved(number) { fail :reserved_type }
+  data = hex.read(entry.data) else fail :bad_hex
+  fitting(:other(Other { number, data }))
+}
+
+table is_reserved(number: u16) -> Bool {
+  0 or 65_535     => true
+  39              => true  // DNAME would hide the names beneath it.
+  46 or 47 or 50  => true  // RRSIG, NSEC and NSEC3 are for a zone's signer to write.
+  41 or 128..=255 => true  // These belong in messages, and never in a zone.
+  else            => false
 }
 
 // How many bytes a fingerprint, matching or digest type needs, if it's one that's known.

@@ -20,6 +20,7 @@ pub data Plan {
   sshfp_records: List<SshfpEntry> = [],
   tlsa_records: List<TlsaEntry> = [],
   ds_records: List<DsEntry> = [],
+  other_records: List<OtherEntry> = [],
 }
 
 Plan is Json
@@ -103,3 +104,7 @@ pub data DsEntry {
   digest: Text,
   ttl: Seconds? = none,
 }
+
+// A record of a type that has no entry of its own, by the type's number. `data` is its wire form in
+// hex, and nothing checks that it suits the type.
+pub data OtherEntry { name: Name, number: u16, data: Text, ttl: Seconds? = none }

@@ -1,7 +1,7 @@
 // Why a plan is refused.
 
 import ./names { Name }
-import ./records { Kind }
+import ./records { Kind, RecordType }
 
 pub type Problem =
   | duplicate_zone(Name)
@@ -51,15 +51,22 @@ pub Problem is Shown {
 }
 
 // `index` is the entry's position in the plan's list of its kind, since many may share a name.
-pub data BadRecord { name: Name, kind: Kind, index: Int, defect: Defect }
+pub data BadRecord { name: Name, record_type: RecordType, index: Int, defect: Defect }
 
 pub BadRecord is Shown {
   fn text(self) -> Text {
-    "the {@kind.mnemonic} record of {@name} ({@kind.name}_records[{@index}]) {@defect}"
+    "the {@record_type} record of {@name} ({@record_type.kind.name}_records[{@index}]) {@defect}"
   }
 }
 
-pub type Defect = bad_tag | bad_hex | empty_digest | wrong_size(given: Int, needed: Int) | too_long
+pub type Defect =
+  | bad_tag
+  | bad_hex
+  | empty_digest
+  | wrong_size(given: Int, needed: Int)
+  | too_long
+  | reserved_type
+  | has_own_form(Kind)
 
 pub Defect is Shown {
   fn text(self) -> Text {
@@ -69,6 +76,8 @@ pub Defect is Shown {
       :empty_digest => "needs at least one byte of hex"
       :wrong_size(given, needed) => "needs {needed} bytes of hex, and has {given}"
       :too_long => "has over 65,535 bytes of data"
+      :reserved_type => "has a type that can't be published by number"
+      :has_own_form(kind) => "is of the type {kind.mnemonic}, which has a form of its own"
     }
   }
 }

@@ -30,6 +30,7 @@ pub data Caa { flags: u8, tag: Tag, value: Text }
 pub data Sshfp { algorithm: u8, fingerprint_type: u8, fingerprint: List<u8> }
 pub data Tlsa { usage: u8, selector: u8, matching_type: u8, data: List<u8> }
 pub data Ds { key_tag: u16, algorithm: u8, digest_type: u8, digest: List<u8> }
+pub data Other { number: u16, data: List<u8> }
 
 // An `address` is an A or an AAAA record, according to its family.
 pub type Data =
@@ -45,24 +46,42 @@ pub type Data =
   | sshfp(Sshfp)
   | tlsa(Tlsa)
   | caa(Caa)
+  | other(Other)
 
 pub data Record { name: Name, ttl: Seconds, data: Data }
 
-// The types of record, in the order that a name's records are listed.
-pub table Kind | mnemonic: Str {
-  soa          | "SOA"
-  ns           | "NS"
-  a            | "A"
-  aaaa         | "AAAA"
-  cname        | "CNAME"
-  mx           | "MX"
-  srv          | "SRV"
-  txt          | "TXT"
-  ptr          | "PTR"
-  ds           | "DS"
-  sshfp        | "SSHFP"
-  tlsa         | "TLSA"
-  caa          | "CAA"
+// The types of record that have a form of their own, and `other` for the rest. No case holds a
+// value, since callers would lose `Kind.all` and `Kind.from_name`.
+pub table Kind | mnemonic: Str | number: u16? {
+  soa          | "SOA"         | 6
+  ns           | "NS"          | 2
+  a            | "A"           | 1
+  aaaa         | "AAAA"        | 28
+  cname        | "CNAME"       | 5
+  mx           | "MX"          | 15
+  srv          | "SRV"         | 33
+  txt          | "TXT"         | 16
+  ptr          | "PTR"         | 12
+  ds           | "DS"          | 43
+  sshfp        | "SSHFP"       | 44
+  tlsa         | "TLSA"        | 52
+  caa          | "CAA"         | 257
+  other        | "TYPE"        | none
+}
+
+// A name's records of one type make a set. `number` tells apart the types of the kind `other`, and
+// is none for the rest.
+pub data RecordType { kind: Kind, number: u16? = none }
+
+// It prints as it does in a zone file, such as MX or TYPE65.
+pub RecordType is Shown {
+  fn text(self) -> Text {
+    if @number is some(number) { "{@kind.mnemonic}{number}" } else { @kind.mnemonic }
+  }
+}
+
+pub fn Data.record_type(self) -> RecordType {
+  RecordType { kind: @kind(), number: if self is :other(other) { other.number } else { none } }
 }
 
 pub fn Data.kind(self) -> Kind {
@@ -80,6 +99,7 @@ pub fn Data.kind(self) -> Kind {
     :sshfp(_) => :sshfp
     :tlsa(_) => :tlsa
     :caa(_) => :caa
+    :other(_) => :other
   }
 }
 
@@ -93,19 +113,19 @@ pub fn tidy(records: [Record]) -> List<Record> {
   claim every record in result { is_listed(record, records) }
   claim has_one_ttl_each(result)
 
-  var lowest_ttls = Map<(Name, Kind), Seconds>()
+  var lowest_ttls = Map<(Name, RecordType), Seconds>()
   for record in records {
-    edit lowest = lowest_ttls.get_or_insert((record.name, record.data.kind()), record.ttl)
+    edit lowest = lowest_ttls.get_or_insert((record.name, record.data.record_type()), record.ttl)
     lowest = min(lowest, record.ttl)
   }
 
   var distinct = Set<Record>()
   for record in records {
-    distinct.add(Record { ..record, ttl: lowest_ttls[(record.name, record.data.kind())] })
+    distinct.add(Record { ..record, ttl: lowest_ttls[(record.name, record.data.record_type())] })
   }
 
   prove every record in distinct {
-    lowest_ttls.get((record.name, record.data.kind())) == record.ttl
+    lowest_ttls.get((record.name, record.data.record_type())) == record.ttl
   }
 
   // Each key is made once, which a sort that compared records would do many times.
@@ -130,7 +150,15 @@ pub spec fn has_one_ttl_each(records: [Record]) -> Bool {
 
 // No two records of a tidy zone have the same key, so its order never depends on the plan's.
 fn Record.sort_key(self) -> (List<u8>, Int, List<u8>) {
-  (@name.sort_key(), Int(@data.kind()), @data.sort_key())
+  (@name.sort_key(), @data.record_type().sort_key(), @data.sort_key())
+}
+
+// The kinds up to PTR come first, in their table's order. The rest follow by number.
+fn RecordType.sort_key(self) -> Int {
+  if Int(@kind) <= Int(Kind.ptr) { return Int(@kind) }
+
+  number = @kind.number else @number else panic("an other type has its number")
+  Kind.all.size + number
 }
 
 fn Data.sort_key(self) -> List<u8> {
@@ -151,5 +179,6 @@ fn Data.sort_key(self) -> List<u8> {
     :sshfp(sshfp) => concat([[sshfp.algorithm, sshfp.fingerprint_type], sshfp.fingerprint])
     :tlsa(tlsa) => concat([[tlsa.usage, tlsa.selector, tlsa.matching_type], tlsa.data])
     :caa(caa) => concat([[caa.flags, u8(caa.tag.size)], caa.tag, caa.value])
+    :other(other) => other.data
   }
 }

@@ -2,7 +2,7 @@
 
 import ./hex
 import ./names { Name }
-import ./plan { AddressRange, CaaEntry, DsEntry, Plan, SshfpEntry, TlsaEntry, Zone }
+import ./plan { AddressRange, CaaEntry, DsEntry, OtherEntry, Plan, SshfpEntry, TlsaEntry, Zone }
 import ./problems { BadRecord, Defect, Problem }
 import ./records { Data, Record }
 import ./rules { belongs_in, describes, encloses, has_home }
@@ -48,19 +48,20 @@ pub spec fn is_fault(problem: Problem, plan: Plan) -> Bool {
 }
 
 pub spec fn is_record_fault(bad: BadRecord, plan: Plan) -> Bool {
-  match bad.kind {
-    :caa => plan.caa_records.get(bad.index) is some(it)
-      and it.name == bad.name
-      and is_caa_defect(bad.defect, it)
-    :sshfp => plan.sshfp_records.get(bad.index) is some(it)
-      and it.name == bad.name
-      and is_sshfp_defect(bad.defect, it)
-    :tlsa => plan.tlsa_records.get(bad.index) is some(it)
-      and it.name == bad.name
-      and is_tlsa_defect(bad.defect, it)
-    :ds => plan.ds_records.get(bad.index) is some(it)
-      and it.name == bad.name
-      and is_ds_defect(bad.defect, it)
+  BadRecord { name, record_type, index, defect } = bad
+  match (record_type.kind, record_type.number) {
+    (:caa, none) =>
+      plan.caa_records.get(index) is some(it) and it.name == name and is_caa_defect(defect, it)
+    (:sshfp, none) =>
+      plan.sshfp_records.get(index) is some(it) and it.name == name and is_sshfp_defect(defect, it)
+    (:tlsa, none) =>
+      plan.tlsa_records.get(index) is some(it) and it.name == name and is_tlsa_defect(defect, it)
+    (:ds, none) =>
+      plan.ds_records.get(index) is some(it) and it.name == name and is_ds_defect(defect, it)
+    (:other, some(number)) => plan.other_records.get(index) is some(it)
+      and it.name == name
+      and it.number == number
+      and is_other_defect(defect, it)
     else => false
   }
 }
@@ -103,6 +104,16 @@ pub spec fn is_ds_defect(defect: Defect, entry: DsEntry) -> Bool {
   }
 
   is_digest_defect(defect, entry.digest, size, 4)
+}
+
+pub spec fn is_other_defect(defect: Defect, entry: OtherEntry) -> Bool {
+  match defect {
+    :reserved_type => entry.number is 0 | 39 | 41 | 46 | 47 | 50 | 128..=255 | 65_535
+    :has_own_form(kind) => kind.number == entry.number
+    :bad_hex => hex.read(entry.data) is none
+    :too_long => hex.read(entry.data) is some(bytes) and bytes.size > 65_535
+    else => false
+  }
 }
 
 // `header_size` is how many bytes of the record's data come before the digest.

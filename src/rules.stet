@@ -52,6 +52,9 @@ pub spec fn describes(plan: Plan, name: Name, data: Data) -> Bool {
         and it.tag.lower_ascii() == caa.tag
         and it.value == caa.value
     }
+    :other(other) => any it in plan.other_records {
+      it.name == name and it.number == other.number and hex.read(it.data) == other.data
+    }
   }
 }
 

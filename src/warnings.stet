@@ -6,7 +6,7 @@ import ./chains { chain_ends, destination }
 import ./faults
 import ./lookups { are_distinct, finds }
 import ./names { Name }
-import ./records { Data, Kind, Record }
+import ./records { Data, Kind, Record, RecordType }
 import ./resolver { Answer, Resolver }
 import ./serials { Snapshot }
 import ./wire
@@ -21,14 +21,24 @@ pub table Reason         | advice: Str {
 }
 
 // `zone` publishes a record of this name and type that can't work. `target` is that record's own,
-// and is none if the warning is about the whole set of records.
-pub data Warning { zone: Name, name: Name, kind: Kind, target: Name?, reason: Reason }
+// and is none if the warning is about the whole set of records. `type_number` is none unless the
+// kind is `other`.
+pub data Warning {
+  zone: Name,
+  name: Name,
+  kind: Kind,
+  target: Name?,
+  reason: Reason,
+  type_number: u16? = none,
+}
+
+pub fn Warning.record_type(self) -> RecordType { RecordType { kind: @kind, number: @type_number } }
 
 pub Warning is Shown {
   fn text(self) -> Text {
     place = "{@name} in {@zone}"
-    target = @target else return "the {@kind.mnemonic} records of {place} {@reason.advice}"
-    "the {@kind.mnemonic} record of {place} has the target {target}, which {@reason.advice}"
+    target = @target else return "the {@record_type()} records of {place} {@reason.advice}"
+    "the {@record_type()} record of {place} has the target {target}, which {@reason.advice}"
   }
 }
 
@@ -97,7 +107,15 @@ fn judged_target(data: Data) -> Name? {
     :ns(target) | :cname(target) => target
     :mx(mx) => mx.server
     :srv(srv) => srv.target
-    :soa(_) | :address(_) | :txt(_) | :ptr(_) | :ds(_) | :sshfp(_) | :tlsa(_) | :caa(_) => none
+    :soa(_)
+      | :address(_)
+      | :txt(_)
+      | :ptr(_)
+      | :ds(_)
+      | :sshfp(_)
+      | :tlsa(_)
+      | :caa(_)
+      | :other(_) => none
   }
 }
 
@@ -134,11 +152,12 @@ fn Judge.server_fault(self, target: Name) -> Reason? {
 fn size_warnings(zone: Snapshot) -> List<Warning> {
   claim every warning: Warning { result.has(warning) == faults.is_about_size(warning, zone) }
 
-  wire.oversized_sets(zone.records).map(((name, kind)) => Warning {
+  wire.oversized_sets(zone.records).map(((name, record_type)) => Warning {
     zone: zone.origin,
     name,
-    kind,
+    kind: record_type.kind,
     target: none,
     reason: :too_large,
+    type_number: record_type.number,
   })
 }

@@ -1,7 +1,7 @@
 // How many bytes records take in a DNS message, without compression (RFC 1035, section 4.1).
 
 import ./names { Name }
-import ./records { Data, Kind, Record }
+import ./records { Data, Record, RecordType }
 import ./strings
 
 const max_message_size = 65_535
@@ -16,25 +16,25 @@ const message_overhead = 16
 const record_overhead = 12
 
 // Returns the name and type of each set of records that no message can hold.
-pub fn oversized_sets(contents: [Record]) -> List<(Name, Kind)> {
+pub fn oversized_sets(contents: [Record]) -> List<(Name, RecordType)> {
   claim every name: Name {
-    every kind: Kind {
-      result.has((name, kind)) == is_oversized(name, kind, contents)
+    every record_type: RecordType {
+      result.has((name, record_type)) == is_oversized(name, record_type, contents)
     }
   }
 
-  var sizes = Map<(Name, Kind), i128>()
+  var sizes = Map<(Name, RecordType), i128>()
   for at, record in contents {
     invariant every _, size in sizes { 0 <= size <= at << 60 }
     invariant every name: Name {
-      every kind: Kind {
-        (sizes.get((name, kind)) else (16 + name_size(name)))
-            == set_size(name, kind, contents[..at])
-          and sizes.has((name, kind)) == has_set(name, kind, contents[..at])
+      every record_type: RecordType {
+        (sizes.get((name, record_type)) else (16 + name_size(name)))
+            == set_size(name, record_type, contents[..at])
+          and sizes.has((name, record_type)) == has_set(name, record_type, contents[..at])
       }
     }
 
-    key = (record.name, record.data.kind())
+    key = (record.name, record.data.record_type())
     sizes.get_or_insert(key, message_overhead + name_size(record.name)) += record_overhead
       + data_size(record.data)
   }
@@ -42,18 +42,20 @@ pub fn oversized_sets(contents: [Record]) -> List<(Name, Kind)> {
   sizes.filter_map((key, size) => if size > max_message_size { key } else { none })
 }
 
-pub spec fn is_oversized(name: Name, kind: Kind, contents: [Record]) -> Bool {
-  has_set(name, kind, contents) and set_size(name, kind, contents) > 65_535
+pub spec fn is_oversized(name: Name, record_type: RecordType, contents: [Record]) -> Bool {
+  has_set(name, record_type, contents) and set_size(name, record_type, contents) > 65_535
 }
 
-spec fn has_set(name: Name, kind: Kind, contents: [Record]) -> Bool {
-  any record in contents { record.name == name and record.data.kind() == kind }
+spec fn has_set(name: Name, record_type: RecordType, contents: [Record]) -> Bool {
+  any record in contents {
+    record.name == name and record.data.record_type() == record_type
+  }
 }
 
-spec fn set_size(name: Name, kind: Kind, contents: [Record]) -> Int {
+spec fn set_size(name: Name, record_type: RecordType, contents: [Record]) -> Int {
   16
     + name_size(name)
-    + contents.sum(record => if record.name == name and record.data.kind() == kind {
+    + contents.sum(record => if record.name == name and record.data.record_type() == record_type {
       12 + data_size(record.data)
     } else {
       0
@@ -80,5 +82,6 @@ pub fn data_size(data: Data) -> Int {
     :sshfp(sshfp) => 2 + sshfp.fingerprint.size
     :tlsa(tlsa) => 3 + tlsa.data.size
     :caa(caa) => 2 + caa.tag.size + caa.value.size
+    :other(other) => other.data.size
   }
 }

@@ -14,7 +14,7 @@ pub fn zone_text(zone: Snapshot) -> Text {
   for record in zone.records {
     name = record.name.relative_to(zone.origin).pad_end(23)
     ttl = "{record.ttl}".pad_end(6)
-    kind = record.data.kind().mnemonic.pad_end(5)
+    kind = "{record.data.record_type()}".pad_end(5)
     text.add("{name} {ttl} IN {kind} {data_text(record.data, zone.origin, zone.serial)}\n")
   }
 
@@ -37,5 +37,11 @@ fn data_text(data: Data, origin: Name, serial: u32) -> Text {
     :sshfp(sshfp) => "{sshfp.algorithm} {sshfp.fingerprint_type} {hex.write(sshfp.fingerprint)}"
     :tlsa(tlsa) => "{tlsa.usage} {tlsa.selector} {tlsa.matching_type} {hex.write(tlsa.data)}"
     :caa(caa) => "{caa.flags} {caa.tag} {strings.quote(caa.value)}"
+    // RFC 3597, section 5.
+    :other(other) => if other.data.is_empty() {
+      `\# 0`
+    } else {
+      "\\# {other.data.size} {hex.write(other.data)}"
+    }
   }
 }

@@ -4,7 +4,7 @@ import json
 import random
 import zonefile { Name, Plan, Snapshot, build, find_warnings }
 import ./model { line_of, model }
-import ./plans { At, Item, Items, Place, Range, plan_of }
+import ./plans { At, Digest, Item, Items, Place, Range, Small, TypeNumber, plan_of }
 import ./reader
 import ./warning_model { target_warnings }
 
@@ -57,6 +57,19 @@ test "a DS record is published, hidden or refused as the model says" {
 
   if each(false, true) { items.push(:root_zone) }
   _ = compare_with_model(plan_of(items))
+}
+
+// Generated plans seldom have many types at one name.
+test "every type is ordered among the others as the model says" {
+  keys: List<(Small, Digest)> = [(1, :short), (0, :long)]
+  expect compare_with_model(plan_of([
+    :other(:a, [(each(TypeNumber.all[..5]), :short), (each(TypeNumber.all[..5]), :long)], 1),
+    :caa(:a, [:critical, :short], 2),
+    :tlsa(:a, [(1, 0, :short), (0, 1, :short)], none),
+    :sshfp(:a, keys, 3),
+    :pointer(:a, :b, none),
+    :text(:a, :low, none),
+  ]))
 }
 
 // Generated plans seldom have a long chain of aliases, so this tries all the ways to link three.

@@ -2,8 +2,8 @@
 
 import addr { Addr }
 import zonefile {
-  AddressRange, Alias, CaaEntry, Delegation, DsEntry, Host, Mailbox, Name, Plan, Snapshot,
-  SshfpEntry, TlsaEntry, Warning, Zone, ZoneFile,
+  AddressRange, Alias, CaaEntry, Delegation, DsEntry, Host, Mailbox, Name, OtherEntry, Plan,
+  Snapshot, SshfpEntry, TlsaEntry, Warning, Zone, ZoneFile,
 }
 
 pub fn address(text: Str) -> Addr { addr.parse(text) else panic("not an address") }
@@ -40,6 +40,10 @@ pub fn tlsa(name: Str, matching_type: u8 = 1, data: Str = sha256) -> TlsaEntry {
 
 pub fn ds(name: Str, digest_type: u8 = 2, digest: Str = sha256) -> DsEntry {
   DsEntry { name: Name(name), key_tag: 12345, algorithm: 13, digest_type, digest }
+}
+
+pub fn other(name: Str, number: u16, data: Str = "") -> OtherEntry {
+  OtherEntry { name: Name(name), number, data }
 }
 
 // Returns the lines after $ORIGIN and the SOA record, with single spaces between their fields.

@@ -3,8 +3,8 @@
 
 import addr { Addr }
 import zonefile {
-  BadRecord, Caa, Sshfp, Tlsa, Data, Defect, Ds, Kind, Tag, Hidden, Mx, Name, Plan, Problem, Record,
-  Seconds, Soa, Srv, Zone,
+  BadRecord, Caa, Sshfp, Tlsa, Data, Defect, Ds, Kind, Other, RecordType, Tag, Hidden, Mx, Name,
+  Plan, Problem, Record, Seconds, Soa, Srv, Zone,
 }
 import ./reader { Line }
 
@@ -63,7 +63,7 @@ fn described(plan: Plan) -> List<Wish> {
 data Reading {
   name: Name,
   ttl: Seconds?,
-  kind: Kind,
+  record_type: RecordType,
   index: Int,
   data: Data?,
   defects: List<Defect>,
@@ -80,7 +80,14 @@ fn readings(plan: Plan) -> List<Reading> {
     data = Tag.of(it.tag.lower_ascii())
       .map(tag => Data.caa(Caa { flags: it.flags, tag, value: it.value }))
     defects: List<Defect> = if is_tag { [] } else { [:bad_tag] }
-    found.push(Reading { name: it.name, ttl: it.ttl, kind: :caa, index, data, defects })
+    found.push(Reading {
+      name: it.name,
+      ttl: it.ttl,
+      record_type: RecordType { kind: :caa },
+      index,
+      data,
+      defects,
+    })
   }
 
   for index, it in plan.sshfp_records {
@@ -91,7 +98,14 @@ fn readings(plan: Plan) -> List<Reading> {
       fingerprint,
     })
 
-    found.push(Reading { name: it.name, ttl: it.ttl, kind: :sshfp, index, data, defects })
+    found.push(Reading {
+      name: it.name,
+      ttl: it.ttl,
+      record_type: RecordType { kind: :sshfp },
+      index,
+      data,
+      defects,
+    })
   }
 
   for index, it in plan.tlsa_records {
@@ -103,7 +117,14 @@ fn readings(plan: Plan) -> List<Reading> {
       data: bytes,
     })
 
-    found.push(Reading { name: it.name, ttl: it.ttl, kind: :tlsa, index, data, defects })
+    found.push(Reading {
+      name: it.name,
+      ttl: it.ttl,
+      record_type: RecordType { kind: :tlsa },
+      index,
+      data,
+      defects,
+    })
   }
 
   for index, it in plan.ds_records {
@@ -115,7 +136,22 @@ fn readings(plan: Plan) -> List<Reading> {
       digest: bytes,
     })
 
-    found.push(Reading { name: it.name, ttl: it.ttl, kind: :ds, index, data, defects })
+    found.push(Reading {
+      name: it.name,
+      ttl: it.ttl,
+      record_type: RecordType { kind: :ds },
+      index,
+      data,
+      defects,
+    })
+  }
+
+  for index, it in plan.other_records {
+    data = from_hex(it.data).map(bytes => Data.other(Other { number: it.number, data: bytes }))
+    var defects = number_defects(it.number)
+    if data is none { defects.push(:bad_hex) }
+    record_type = RecordType { kind: :other, number: it.number }
+    found.push(Reading { name: it.name, ttl: it.ttl, record_type, index, data, defects })
   }
 
   for edit reading in found {
@@ -125,6 +161,16 @@ fn readings(plan: Plan) -> List<Reading> {
   }
 
   found
+}
+
+fn number_defects(number: u16) -> List<Defect> {
+  if own_forms.first_where(form => form.1 == number) is some((mnemonic, _)) {
+    return [:has_own_form(Kind.from_name(mnemonic.lower_ascii()) else panic("not a type"))]
+  }
+
+  is_allowed =
+    1 <= number <= 65_534 and not (128 <= number <= 255) and number is not 39 | 41 | 46 | 47 | 50
+  if is_allowed { [] } else { [:reserved_type] }
 }
 
 fn digest(text: Str, digest_type: u8, sizes: [(u8, Int)]) -> (List<u8>, List<Defect>) {
@@ -159,6 +205,7 @@ fn wire_form(data: Data) -> List<u8> {
     :sshfp(it) => concat([[it.algorithm, it.fingerprint_type], it.fingerprint])
     :tlsa(it) => concat([[it.usage, it.selector, it.matching_type], it.data])
     :caa(caa) => concat([[caa.flags, u8(caa.tag.size)], caa.tag, caa.value])
+    :other(it) => it.data
     else => panic("not a type that's sorted by its wire form")
   }
 }
@@ -264,9 +311,9 @@ fn faults(plan: Plan) -> List<Problem> {
     if host.addresses.is_empty() { found.push(:no_addresses(host.name)) }
   }
 
-  for Reading { name, kind, index, defects, .. } in readings(plan) {
+  for Reading { name, record_type, index, defects, .. } in readings(plan) {
     for defect in defects {
-      found.push(:bad_record(BadRecord { name, kind, index, defect }))
+      found.push(:bad_record(BadRecord { name, record_type, index, defect }))
     }
   }
 
@@ -359,17 +406,33 @@ fn settle(wishes: [Wish], zone: Zone) -> List<Record> {
   }
 
   records.sorted_by(
-    record => (
-      labels(record.name),
-      kinds.find(kind_of(record.data)) else panic("no kind"),
-      rank(record.data),
-    )
+    record => (labels(record.name), type_rank(kind_of(record.data)), rank(record.data))
   )
 }
 
-const kinds: List<Text> = [
-  "SOA", "NS", "A", "AAAA", "CNAME", "MX", "SRV", "TXT", "PTR", "DS", "SSHFP", "TLSA", "CAA",
+const first_kinds: List<Text> = ["SOA", "NS", "A", "AAAA", "CNAME", "MX", "SRV", "TXT", "PTR"]
+
+const own_forms: List<(Text, Int)> = [
+  ("A", 1),
+  ("NS", 2),
+  ("CNAME", 5),
+  ("SOA", 6),
+  ("PTR", 12),
+  ("MX", 15),
+  ("TXT", 16),
+  ("AAAA", 28),
+  ("SRV", 33),
+  ("DS", 43),
+  ("SSHFP", 44),
+  ("TLSA", 52),
+  ("CAA", 257),
 ]
+
+fn type_rank(kind: Str) -> (Int, Int) {
+  if first_kinds.find(kind) is some(at) { return (0, at) }
+  if own_forms.first_where(form => form.0 == kind) is some((_, number)) { return (1, number) }
+  (1, kind.trim_prefix("TYPE").to_int() else panic("no kind"))
+}
 
 fn kind_of(data: Data) -> Text {
   match data {
@@ -385,6 +448,7 @@ fn kind_of(data: Data) -> Text {
     :sshfp(_) => "SSHFP"
     :tlsa(_) => "TLSA"
     :caa(_) => "CAA"
+    :other(it) => "TYPE{it.number}"
   }
 }
 
@@ -420,6 +484,7 @@ pub fn line_of(record: Record) -> Line {
     :sshfp(it) => "{it.algorithm} {it.fingerprint_type} {to_hex(it.fingerprint)}"
     :tlsa(it) => "{it.usage} {it.selector} {it.matching_type} {to_hex(it.data)}"
     :caa(caa) => "{caa.flags} {caa.tag} {caa.value}"
+    :other(it) => copy "\\# {it.data.size} {to_hex(it.data)}".trim_end()
   }
 
   Line { name: record.name.absolute, ttl: record.ttl, kind: kind_of(record.data), value }

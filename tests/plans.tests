@@ -2,8 +2,8 @@
 
 import addr { Addr }
 import zonefile {
-  Alias, CaaEntry, Delegation, DsEntry, Host, MailServer, Name, Plan, Pointer, Service, SshfpEntry,
-  TlsaEntry, TextEntry, Timers, Zone,
+  Alias, CaaEntry, Delegation, DsEntry, Host, MailServer, Name, OtherEntry, Plan, Pointer, Service,
+  SshfpEntry, TlsaEntry, TextEntry, Timers, Zone,
 }
 import ./helpers { address, host, ranged_zone, zone }
 
@@ -83,6 +83,17 @@ pub table Digest | digest_type: u8 | piece: Str | repeats: Size {
 
 fn Digest.hex(self) -> Text { @piece.repeat(@repeats) }
 
+// The first five fall around the types that have a form of their own.
+pub table TypeNumber | value: u16 {
+  before_soa         | 3
+  before_tlsa        | 45
+  https              | 65
+  before_caa         | 256
+  private            | 65_280
+  own_form           | 43
+  reserved           | 39
+}
+
 pub type Small = u8 where it <= 2
 pub type Ttl = Int where 0 <= it <= 3
 pub type Few<T> = List<T> where it.size <= 2
@@ -104,6 +115,7 @@ pub type Item =
   | sshfp(Place, Few<(Small, Digest)>, ttl: Ttl?)
   | tlsa(Place, Few<(Small, Small, Digest)>, ttl: Ttl?)
   | ds(Place, Few<(Number, Small, Digest)>, ttl: Ttl?)
+  | other(Place, Few<(TypeNumber, Digest)>, ttl: Ttl?)
 
 pub type Items = List<Item> where it.size <= 24
 
@@ -212,6 +224,14 @@ fn add(edit plan: Plan, item: Item) {
         algorithm,
         digest_type: digest.digest_type,
         digest: digest.hex(),
+        ttl,
+      })
+    }
+    :other(at, records, ttl) => for (number, data) in records {
+      plan.other_records.push(OtherEntry {
+        name: at.full_name(),
+        number: number.value,
+        data: data.hex(),
         ttl,
       })
     }

@@ -31,6 +31,9 @@ fn read_line(row: Str, origin: Str) -> Line {
       [value] = read_strings(quoted) else panic("not one string")
       fields = [flags, tag, value.into_text() else panic("not UTF-8")]
     }
+    _ if kind.starts_with("TYPE") => {
+      expect fields[0] == `\#` and fields[1].to_int() == fields[2..].sum(field => field.size) / 2
+    }
     else => fields[fields.size - 1] = expand(fields[fields.size - 1], origin)
   }
 
