@@ -6,7 +6,7 @@ import zonefile {
   AddressRange, Alias, Delegation, Host, MailServer, Name, Plan, Pointer, Zone, build,
   find_warnings,
 }
-import ./helpers { alias, host, zone }
+import ./helpers { alias, caa, delegation, ds, host, other, zone }
 
 // How many entries of each kind a plan has. At this size, a step for each pair of them is too many.
 const size = 2000
@@ -60,6 +60,23 @@ test "a chain of aliases may run through a wildcard at every step" {
   expect_prompt_build(Plan {
     zones: [zone("x")],
     aliases: List.filled_by(size, n => alias("*.w{n}.x", "any.w{(n + 1) % loop_size}.x")),
+  })
+}
+
+test "every delegation may have a DS record, whether it's published or hidden" {
+  prefix = each("", "below.")
+  expect_prompt_build(Plan {
+    zones: [zone("x")],
+    delegations: List.filled_by(size, n => delegation("d{n}.x", "ns.example.net")),
+    ds_records: List.filled_by(size, n => ds("{prefix}d{n}.x")),
+  })
+}
+
+test "one name may have a large set, and many types" {
+  expect_prompt_build(Plan {
+    zones: [zone("x")],
+    caa_records: List.filled_by(size, n => caa("x", "issue", "ca{n}.net")),
+    other_records: List.filled_by(size, n => other("x", u16(1000 + n), "00")),
   })
 }
 
