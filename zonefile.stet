@@ -119,6 +119,11 @@ pub fn build(plan: Plan, previous: [Snapshot]) -> (List<ZoneFile>, List<Hidden>)
   // A plan is refused only for a problem that it really has.
   claim if fails problem { refusals.is_justified(problem, plan, previous) }
 
+  // A malformed record is always refused, even if it would be hidden.
+  claim if succeeds {
+    every kind: Kind { refusals.are_well_formed(kind, plan) }
+  }
+
   // It ends even if the aliases go round in a circle.
   claim terminates
 
@@ -148,6 +153,7 @@ pub fn build(plan: Plan, previous: [Snapshot]) -> (List<ZoneFile>, List<Hidden>)
     proof missing_glue_is_a_fault(plan, zone, draft)
     outcome = delegations.apply(origin, draft.records, draft.server_addresses)
     proof conflict_is_a_fault(plan, zone, draft, outcome.published)
+    proof lone_ds_is_a_fault(plan, zone, draft.records, outcome.published)
     prove rules.has_all_glue(origin, plan, outcome.published)
     proof soa_is_published(plan, zone, draft.records, outcome.published)
     files.push(zone_files.finish(origin, outcome.published, last_published.get(origin)))

@@ -51,6 +51,27 @@ proof fn conflict_is_a_fault(plan: Plan, zone: Zone, draft: drafts.Draft, publis
   }
 }
 
+proof fn lone_ds_is_a_fault(plan: Plan, zone: Zone, contents: [Record], published: [Record]) {
+  require plan.zones.has(zone), drafts.is_draft_of(zone, plan, contents)
+  require every record in published {
+    record.data is :address(_)
+      or (records.is_listed(record, contents)
+        and not rules.is_covered(record, zone.origin, contents))
+  }
+
+  require every record in contents {
+    if not rules.is_covered(record, zone.origin, contents) { records.is_listed(record, published) }
+  }
+
+  claim every name: Name {
+    if zone_files.has_lone_ds_at(name, zone.origin, published) {
+      refusals.lacks_delegation(name, plan)
+    }
+  }
+
+  uncovered_is_visible(plan, zone, contents)
+}
+
 // A derived pointer is no rival, but it only has an alias's name if there's a second alias.
 proof fn neighbor_is_a_rival(plan: Plan, zone: Zone, alias: Record, data: Data) {
   require plan.zones.has(zone),

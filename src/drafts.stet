@@ -1,16 +1,16 @@
 // Assigns each of a plan's records to its zone.
 
+import ./checked
 import ./delegations { needed_server }
 import ./entries {
-  Entry, address_entries, check_servers, delegation_entries, described_entries, ds_entries,
-  is_entered,
+  Entry, address_entries, check_servers, delegation_entries, described_entries, is_entered,
 }
 import ./names { Domains, Name }
 import ./plan { Host, Plan, Zone }
 import ./pointers { derived_pointers }
 import ./problems { Problem }
 import ./ranges { Ranges }
-import ./records { Data, Record, Seconds, Soa, is_listed }
+import ./records { Data, Kind, Record, Seconds, Soa, is_listed }
 import ./refusals
 import ./rules
 
@@ -38,6 +38,10 @@ pub fn assign(plan: Plan) -> Map<Name, Draft> fails Problem {
 
   claim if succeeds { rules.has_homes(plan) }
   claim if succeeds {
+    every kind: Kind { refusals.are_well_formed(kind, plan) }
+  }
+
+  claim if succeeds {
     every zone in plan.zones { zone.servers.size > 0 }
   }
 
@@ -52,7 +56,7 @@ pub fn assign(plan: Plan) -> Map<Name, Draft> fails Problem {
     fail :no_parent_zone(name)
   }
 
-  if place(edit drafts, plan.zones, ds_entries(plan)) is some(name) {
+  if place(edit drafts, plan.zones, checked.ds_entries(plan)) is some(name) {
     fail :ds_without_parent(name)
   }
 

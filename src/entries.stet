@@ -1,13 +1,10 @@
 // Turns what a plan describes into records that have no zone yet.
 
-import ./fields
+import ./checked
 import ./names { Domains, Name }
-import ./plan {
-  CaaEntry, Delegation, DsEntry, Host, MailServer, OtherEntry, Plan, Service, SshfpEntry, TlsaEntry,
-  Zone,
-}
-import ./problems { BadRecord, Defect, Problem }
-import ./records { Data, Mx, Record, RecordType, Seconds, Srv }
+import ./plan { Delegation, Host, MailServer, Plan, Service, Zone }
+import ./problems { Problem }
+import ./records { Data, Kind, Mx, Record, Seconds, Srv }
 import ./refusals
 import ./rules
 
@@ -21,6 +18,18 @@ pub fn Entry.to_record(take self, default_ttl: Seconds) -> Record {
 
 pub spec fn is_entered(name: Name, data: Data, entries: [Entry]) -> Bool {
   any entry in entries { entry.name == name and entry.data == data }
+}
+
+// Whether `entries` has all that the plan describes of these kinds, and nothing else.
+pub spec fn are_entries_of(kinds: [Kind], plan: Plan, entries: [Entry]) -> Bool {
+  (every entry in entries {
+    kinds.has(entry.data.kind()) and rules.describes(plan, entry.name, entry.data)
+  })
+    and every record: Record {
+      if kinds.has(record.data.kind()) and rules.describes(plan, record.name, record.data) {
+        is_entered(record.name, record.data, entries)
+      }
+    }
 }
 
 // Returns all that the plan describes, apart from its zones, delegations and DS records.
@@ -40,6 +49,24 @@ pub fn described_entries(plan: Plan) -> List<Entry> fails Problem {
     }
   }
 
+  claim if succeeds {
+    every kind: Kind { kind is :ds or refusals.are_well_formed(kind, plan) }
+  }
+
+  plain_entries(plan)
+    + checked.caa_entries(plan)
+    + checked.sshfp_entries(plan)
+    + checked.tlsa_entries(plan)
+    + checked.other_entries(plan)
+}
+
+// Returns the entries whose fields have types that leave nothing to check.
+fn plain_entries(plan: Plan) -> List<Entry> fails Problem {
+  claim if fails problem { refusals.is_fault(problem, plan) }
+  claim if succeeds {
+    are_entries_of([:a, :aaaa, :cname, :mx, :srv, :txt, :ptr], plan, result)
+  }
+
   if plan.hosts.first_where(host => host.addresses.is_empty()) is some(host) {
     fail :no_addresses(host.name)
   }
@@ -50,10 +77,6 @@ pub fn described_entries(plan: Plan) -> List<Entry> fails Problem {
   entries += plan.services.map(service_entry)
   entries += plan.texts.map(it => Entry { name: it.name, ttl: it.ttl, data: :txt(it.value) })
   entries += plan.pointers.map(it => Entry { name: it.name, ttl: it.ttl, data: :ptr(it.target) })
-  entries += List.filled_by(plan.caa_records.size, at => caa_entry(plan.caa_records[at], at))
-  entries += List.filled_by(plan.sshfp_records.size, at => sshfp_entry(plan.sshfp_records[at], at))
-  entries += List.filled_by(plan.tlsa_records.size, at => tlsa_entry(plan.tlsa_records[at], at))
-  entries += List.filled_by(plan.other_records.size, at => other_entry(plan.other_records[at], at))
   entries
 }
 
@@ -82,54 +105,6 @@ fn mail_entry(mail: MailServer) -> Entry {
 fn service_entry(service: Service) -> Entry {
   Service { name, target, port, priority, weight, ttl } = service
   Entry { name, ttl, data: :srv(Srv { priority, weight, port, target }) }
-}
-
-fn caa_entry(given: CaaEntry, index: Int) -> Entry fails Problem {
-  data = fields.caa_data(given) catch defect {
-    fail bad_record(given.name, RecordType { kind: :caa }, index, defect)
-  }
-
-  Entry { name: given.name, ttl: given.ttl, data }
-}
-
-fn sshfp_entry(given: SshfpEntry, index: Int) -> Entry fails Problem {
-  data = fields.sshfp_data(given) catch defect {
-    fail bad_record(given.name, RecordType { kind: :sshfp }, index, defect)
-  }
-
-  Entry { name: given.name, ttl: given.ttl, data }
-}
-
-fn tlsa_entry(given: TlsaEntry, index: Int) -> Entry fails Problem {
-  data = fields.tlsa_data(given) catch defect {
-    fail bad_record(given.name, RecordType { kind: :tlsa }, index, defect)
-  }
-
-  Entry { name: given.name, ttl: given.ttl, data }
-}
-
-fn other_entry(given: OtherEntry, index: Int) -> Entry fails Problem {
-  data = fields.other_data(given) catch defect {
-    fail bad_record(given.name, RecordType { kind: :other, number: given.number }, index, defect)
-  }
-
-  Entry { name: given.name, ttl: given.ttl, data }
-}
-
-fn bad_record(name: Name, record_type: RecordType, index: Int, defect: Defect) -> Problem {
-  :bad_record(BadRecord { name, record_type, index, defect })
-}
-
-pub fn ds_entries(plan: Plan) -> List<Entry> fails Problem {
-  List.filled_by(plan.ds_records.size, at => ds_entry(plan.ds_records[at], at))
-}
-
-fn ds_entry(given: DsEntry, index: Int) -> Entry fails Problem {
-  data = fields.ds_data(given) catch defect {
-    fail bad_record(given.name, RecordType { kind: :ds }, index, defect)
-  }
-
-  Entry { name: given.name, ttl: given.ttl, data }
 }
 
 // Returns the NS records of the plan's delegations, and of its zones that are beneath another.

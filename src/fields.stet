@@ -4,32 +4,58 @@ import ./hex
 import ./plan { CaaEntry, DsEntry, OtherEntry, SshfpEntry, TlsaEntry }
 import ./problems { Defect }
 import ./records { Caa, Data, Ds, Kind, Other, Sshfp, Tag, Tlsa }
+import ./refusals
 import ./wire
 
 pub fn caa_data(entry: CaaEntry) -> Data fails Defect {
+  claim if fails defect { refusals.is_caa_defect(defect, entry) }
+  claim if succeeds {
+    every defect: Defect { not refusals.is_caa_defect(defect, entry) }
+  }
+
   tag = Tag.of(entry.tag.lower_ascii()) else fail :bad_tag
   fitting(:caa(Caa { flags: entry.flags, tag, value: entry.value }))
 }
 
 pub fn sshfp_data(entry: SshfpEntry) -> Data fails Defect {
+  claim if fails defect { refusals.is_sshfp_defect(defect, entry) }
+  claim if succeeds {
+    every defect: Defect { not refusals.is_sshfp_defect(defect, entry) }
+  }
+
   SshfpEntry { algorithm, fingerprint_type, .. } = entry
   fingerprint = read_digest(entry.fingerprint, digest_size(:sshfp, fingerprint_type))
   fitting(:sshfp(Sshfp { algorithm, fingerprint_type, fingerprint }))
 }
 
 pub fn tlsa_data(entry: TlsaEntry) -> Data fails Defect {
+  claim if fails defect { refusals.is_tlsa_defect(defect, entry) }
+  claim if succeeds {
+    every defect: Defect { not refusals.is_tlsa_defect(defect, entry) }
+  }
+
   TlsaEntry { usage, selector, matching_type, .. } = entry
   data = read_digest(entry.data, digest_size(:tlsa, matching_type))
   fitting(:tlsa(Tlsa { usage, selector, matching_type, data }))
 }
 
 pub fn ds_data(entry: DsEntry) -> Data fails Defect {
+  claim if fails defect { refusals.is_ds_defect(defect, entry) }
+  claim if succeeds {
+    every defect: Defect { not refusals.is_ds_defect(defect, entry) }
+  }
+
   DsEntry { key_tag, algorithm, digest_type, .. } = entry
   digest = read_digest(entry.digest, digest_size(:ds, digest_type))
   fitting(:ds(Ds { key_tag, algorithm, digest_type, digest }))
 }
 
 pub fn other_data(entry: OtherEntry) -> Data fails Defect {
+  claim if fails defect { refusals.is_other_defect(defect, entry) }
+  claim if succeeds {
+    every defect: Defect { not refusals.is_other_defect(defect, entry) }
+  }
+
   number = entry.number
   if Kind.all.first_where(kind => kind.number == number) is some(kind) { fail :has_own_form(kind) }
   if is_reserved(number) { fail :reserved_type }

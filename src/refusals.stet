@@ -4,7 +4,7 @@ import ./hex
 import ./names { Name }
 import ./plan { AddressRange, CaaEntry, DsEntry, OtherEntry, Plan, SshfpEntry, TlsaEntry, Zone }
 import ./problems { BadRecord, Defect, Problem }
-import ./records { Data, Record }
+import ./records { Data, Kind, Record }
 import ./rules { belongs_in, describes, encloses, has_home }
 import ./serials { Snapshot }
 
@@ -44,6 +44,13 @@ pub spec fn is_fault(problem: Problem, plan: Plan) -> Bool {
     :ds_without_parent(name) => (any it in plan.ds_records { it.name == name })
       and every zone in plan.zones { zone.origin == name or not name.is_within(zone.origin) }
     :ds_without_delegation(name) => lacks_delegation(name, plan)
+  }
+}
+
+// Whether none of the plan's records of this kind has a defect.
+pub spec fn are_well_formed(kind: Kind, plan: Plan) -> Bool {
+  every bad: BadRecord {
+    bad.record_type.kind != kind or not is_record_fault(bad, plan)
   }
 }
 
