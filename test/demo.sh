@@ -1,0 +1,40 @@
+#!/bin/sh
+# Runs the built demo on its own plan, and on the largest record of each type that can fill one.
+set -eu
+
+mkdir -p tmp
+folder=$(mktemp -d tmp/demo.XXXXXX)
+trap 'rm -r "$folder"' EXIT
+
+fail() { echo "$1"; exit 1; }
+
+stet build demo/main.stet --dev -o "$folder/demo" > "$folder/log" 2>&1 || fail "$(cat "$folder/log")"
+
+# Publishes the plan $1 twice to $2, and expects example.com to have each type and to stay unchanged.
+publish_twice() {
+  "$folder/demo" "$1" "$2" > /dev/null 2>&1 || fail "$1 isn't published"
+  "$folder/demo" "$1" "$2" 2> "$folder/log" | grep -q '^example.com.zone: serial 1, unchanged$' \
+    || fail "$1 changed on its second run"
+  for type in CAA SSHFP TLSA DS TYPE65; do
+    grep -q " IN $type " "$2/example.com.zone" || fail "$1 gave no $type record"
+  done
+}
+
+publish_twice demo/plan.json "$folder/sample"
+
+zeros() { head -c "$1" /dev/zero | tr '\0' 0; }
+
+name='"name": "example.com"'
+cat > "$folder/largest.json" <<END
+{"zones": [{"origin": "example.com", "servers": ["ns.example.net"], "contact": "dns@example.net"}],
+ "delegations": [{"name": "lab.example.com", "servers": ["ns.example.net"]}],
+ "caa_records": [{$name, "tag": "issue", "value": "$(zeros 65528)"}],
+ "sshfp_records": [{$name, "algorithm": 4, "fingerprint_type": 9, "fingerprint": "$(zeros 131066)"}],
+ "tlsa_records": [{$name, "usage": 3, "selector": 0, "matching_type": 0, "data": "$(zeros 131064)"}],
+ "ds_records": [{"name": "lab.example.com",
+   "key_tag": 1, "algorithm": 13, "digest_type": 9, "digest": "$(zeros 131062)"}],
+ "other_records": [{$name, "number": 65, "data": "$(zeros 131070)"}]}
+END
+
+publish_twice "$folder/largest.json" "$folder/largest"
+[ "$(grep -c 'need over 65,535 bytes' "$folder/log")" = 5 ] || fail "it warned: $(cat "$folder/log")"
