@@ -10,7 +10,7 @@ Add it to your project with `stet add PATH_TO_THIS_FOLDER dns/zonefile`.
 
 ```stet
 import addr
-import dns/zonefile { Alias, Host, Mailbox, Name, Plan, Zone }
+import dns/zonefile { Alias, CaaEntry, Host, Mailbox, Name, Plan, Zone }
 
 fn main() {
   web = Name("web.example.com")
@@ -24,6 +24,7 @@ fn main() {
     ],
     hosts: [Host { name: web, addresses: [address] }],
     aliases: [Alias { name: Name("www.example.com"), target: web }],
+    caa_records: [CaaEntry { name: Name("example.com"), tag: "issue", value: "letsencrypt.org" }],
   }
 
   // Only a first run passes []. Save each file.snapshot, and pass them all next time.
@@ -38,6 +39,7 @@ fn main() {
 $ORIGIN example.com.
 @                       3600   IN SOA   ns.example.net. dns.example.com. 1 7200 900 1209600 300
 @                       3600   IN NS    ns.example.net.
+@                       3600   IN CAA   0 issue "letsencrypt.org"
 web                     3600   IN A     192.0.2.10
 www                     3600   IN CNAME web
 
@@ -55,6 +57,9 @@ $ORIGIN 2.0.192.in-addr.arpa.
 | `texts` | TXT records, divided into strings of 255 bytes and escaped |
 | `pointers` | PTR records, in place of the derived ones |
 | `delegations` | NS records. To give a server's address, list it as a host |
+| `caa_records`, `sshfp_records`, `tlsa_records` | CAA, SSHFP and TLSA records |
+| `ds_records` | DS records, each beside its delegation in the zone above. One with no delegation is refused |
+| `other_records` | Records of any other type, by number, as in `TYPE65 \# 3 000100` (RFC 3597) |
 
 `build` returns a `ZoneFile` for each zone, with `text()`, `file_name()`, `is_changed` and `snapshot`.
 It also returns the records that it left out because they're `Hidden` beneath a delegation. It fails
@@ -64,7 +69,30 @@ Building a plan is the only way to get a `ZoneFile`.
 **Records that can't work are still published,** so pass all of a build's files to `find_warnings`. It
 finds aliases that lead into a circle or to nothing, NS, MX and SRV targets that are aliases or have no
 address, and sets of records that are too large for a DNS message. A `Warning` has the `zone`, `name`,
-`kind`, `target` and `reason`, and prints as a sentence. NOTES.md has the exact rules.
+`kind`, `target` and `reason`, and prints as a sentence. If its kind is `other`, it has a `type_number`
+too. NOTES.md has the exact rules.
+
+**Fingerprints, digests and data are given in hex,** in either case and with any spaces. In code, these
+entries are a `CaaEntry`, `SshfpEntry`, `TlsaEntry`, `DsEntry` and `OtherEntry`, with the same fields.
+Each may have a `ttl`.
+
+```json
+"caa_records": [{"name": "example.com", "flags": 128, "tag": "iodef", "value": "mailto:sec@example.com"}],
+"sshfp_records": [{"name": "web.example.com", "algorithm": 4, "fingerprint_type": 2,
+  "fingerprint": "ca978112ca1bbdcafac231b39a23dc4da786eff8147c4e72b9807785afee48bb"}],
+"tlsa_records": [{"name": "_443._tcp.web.example.com", "usage": 3, "selector": 1, "matching_type": 1,
+  "data": "3e23e8160039594a33894f6564e1b1348bbd7a0088d42c4acb73eeaed59c009d"}],
+"ds_records": [{"name": "lab.example.com", "key_tag": 12345, "algorithm": 13, "digest_type": 2,
+  "digest": "2E7D2C03A9507AE265ECF5B5356885A53393A2029D241394997265A1 A25AEFC6"}],
+"other_records": [{"name": "web.example.com", "number": 65, "data": "00 01 00"}]
+```
+
+`build` refuses a malformed one, and says which it is: `the SSHFP record of web.example.com.
+(sshfp_records[0]) needs 32 bytes of hex, and has 31`.
+
+**The data of a record that's given by number goes unchecked.** It only has to be hex, of at most 65,535
+bytes. If it's wrong for its type, a name server may refuse the whole zone. A type that has an entry of
+its own can't be given by number, and nor can 0, 39, 41, 46, 47, 50, 128 to 255 or 65535.
 
 **A classless reverse zone needs a `range`** if the zone above it isn't in the plan. This one has the
 pointer of 192.0.2.25 at `25`. In code, write `range: AddressRange { first, last }`.
@@ -94,11 +122,18 @@ over 245 bytes (without its final dot), since its snapshot's file name would the
 ## What's proved
 These hold for every plan. Most are claims on `build`, in the terms of src/rules.stet.
 - **No record is lost.** If a plan is built, each record that it describes is in the closest zone that
-  holds its name, or is reported for that zone. So are each zone's SOA and NS records, and its
-  delegation from the zone above. A record is reported only if it's beneath the delegation that the
-  report names, and the zone has that delegation.
+  holds its name (or that's above it, for a delegation or a DS record), or is reported for that zone.
+  So are each zone's SOA and NS records, and its delegation from the zone above. A record is reported
+  only if it's beneath the delegation that the report names, and the zone has that delegation.
+- **A DS record is only published beside its delegation's NS records,** and never at a zone's own name.
+  That's checked on every call, and it's proved that a plan fails the check only if it has a DS record
+  with no delegation.
+- **A malformed record is always refused.** That covers a bad tag, bad hex, a wrong length, a reserved
+  type, a type that has its own form, and data of over 65,535 bytes. Reading the hex, and the numbers
+  of the types that have their own form, are only tested.
 - **Glue is complete.** If a zone's NS record names a server within the zone, the zone has every
-  address that the plan gives for it, and at least one. It has nothing else beneath a delegation.
+  address that the plan gives for it, and at least one. It has nothing else beneath a delegation,
+  apart from that delegation's own NS and DS records.
 - **Nothing is made up.** Each record that's published or reported is one of those above, or is a
   pointer to a host that has `has_reverse`.
 - **An alias stands alone.** Among a zone's records, it never shares its name with another.
@@ -116,15 +151,17 @@ These hold for every plan. Most are claims on `build`, in the terms of src/rules
 - `build` and `find_warnings` always come to an end.
 - No index, sum or lookup in the package's own code can go out of range. `stet release` checks this.
 
-The proofs stop at a file's `snapshot`, so they don't cover its `text()`. The first three ignore TTLs,
-and don't say which pointers are derived.
+The proofs stop at a file's `snapshot`, so they don't cover its `text()`. Those on which records a zone
+has ignore TTLs, and don't say which pointers are derived.
 
 ## What's only tested
 - Deriving pointers: that each address gets one, at the right name (with or without a range), and when
   it's left out. The proofs would allow a build with none.
 - Choosing TTLs, sorting, dropping repeats, and not reporting glue as hidden.
 - Writing the lines: that each has the right fields, with names shortened for the right zone, and
-  texts and contacts escaped.
+  texts and contacts escaped. That includes that each CAA, SSHFP, TLSA, DS and numbered record reads
+  back with the type and data that it was given (tests/read_back.tests).
+- Reading hex, and that each type number is a set of its own.
 - Refusing a zone or a snapshot that's given twice, a wildcard zone, an empty list of servers or
   addresses, a delegation to the wrong servers, a bad range, and a name that a zone file can't hold.
 - The order and wording of warnings, and that there's one for each record or set.
@@ -138,5 +175,6 @@ of a plan. A second model (tests/warning_model.tests) covers the warnings about 
 server has loaded the files in these tests. A plan of 100,000 hosts and 1,000 zones, which makes half a
 million lines, takes under two seconds with its warnings.
 
-The ranges of TTLs and ports, and the limit of 65,279 bytes on a text, are types. They're checked at
-run time when a plan is read from JSON. In code, use `Seconds.of` or `TextValue.of` for outside values.
+The ranges of TTLs, ports and a record's other numbers, and the limit of 65,279 bytes on a text, are
+types. They're checked at run time when a plan is read from JSON. In code, use `Seconds.of`, `u8.of`,
+`u16.of` or `TextValue.of` for outside values.
