@@ -1,10 +1,11 @@
 # Notes
 
 ## Open questions
-- **May `Plan` and `Warning` gain fields?** A plan needs lists for the new records, and a warning has to
-  say which type number it's about. Each new field has a default, so code that builds or reads one
-  still compiles. But a pattern that takes one apart by listing every field needs a `..` added. Putting
-  the number in `Kind` instead would have taken away `Kind.all`, `Kind.from_name` and `Int(kind)`.
+- **What should a changed zone get if its serial is already past the date's?** That happens after 100
+  changes in a day, after a build with a later date, or on taking over a serial such as 3000000000.
+  Secondary servers would ignore the date's serial, against rule 5, so the zone advances by 1 instead.
+  Its serial then doesn't show the day of the change: 2027010999 is followed by 2027011000, and
+  2027013199 by 2027013200. The build isn't refused, and there's no warning.
 
 ## Rules that must always hold
 1. An alias never shares its name with another record, or with a second alias.
@@ -14,16 +15,19 @@
 3. A zone has the addresses that its delegations depend on, and nothing else beneath them. Only their
    NS and DS records and those addresses are at their own names.
 4. Every shortened name expands to the full name that I meant.
-5. A zone's serial number advances exactly when its published contents change.
+5. A zone's serial number advances exactly when its published contents change. To advance is to become
+   one that secondary servers see as newer (RFC 1982), whatever the date.
 6. A text value reads back as I gave it, however long it is and whatever it holds.
 7. A warning never changes a file or a serial, or stops a build.
 8. Each warning is true of the published files, and no fault listed under Warnings goes unreported.
 9. Programs that call `build`, their JSON plans and their saved snapshots keep working. But refusals
-   and types of record may gain cases, which a caller that lists every case has to add.
+   and types of record may gain cases, and plans and warnings may gain fields that have defaults. A
+   caller that lists every case or field has to allow for them.
 10. A DS record is only ever published beside its delegation's NS records, in the zone above, and
     never in the child.
 11. A CAA, SSHFP, TLSA or DS record, or one that's given by number, reads back from the file with
     exactly the type and data that I gave.
+12. The date affects nothing in a zone file but its serial.
 
 ## Other rules
 - Names are ASCII, ignore case, and may leave off the final dot. A label has letters, digits, `-`, `_`
@@ -55,9 +59,19 @@
   can't cause an alias conflict, and can advance a serial only through a pointer that's derived from
   it, or as another zone's glue. Glue isn't reported as hidden for the zone that publishes it.
 - A delegation of one of the plan's own zones has to name the same servers as that zone.
-- A serial advances by 1, and goes from 4294967295 to 1. A change of TTL, timers, contact or primary
-  server counts. The primary is the first of a zone's servers unless it's given.
+- A change of TTL, timers, contact or primary server advances a serial. The primary is the first of a
+  zone's servers unless it's given.
 - A snapshot of a zone that isn't in the plan is ignored, but two of any one zone are refused.
+
+### Serials and dates
+- With no date, a serial starts at 1, advances by 1, and goes from 4294967295 to 1.
+- With a date, a new zone gets YYYYMMDD00. So does a changed one, if secondary servers would see that
+  as newer than its last serial. Otherwise it advances as it would with no date.
+- Serials wrap around, so YYYYMMDD00 is also newer than one that's over 2^31 above it, such as
+  4294967295. It isn't newer than one that's exactly 2^31 above it.
+- A zone that hasn't changed keeps its serial, whatever its form and whatever the date.
+- A date is written exactly as YYYY-MM-DD, in code too, and is a real one from 2000-01-01 to
+  2099-12-31. Any other is refused as it's read, before there's a build. The caller chooses the time zone.
 
 ### CAA, SSHFP, TLSA, DS and other types
 - Each type number is a set of its own, for TTLs, reports and warnings. Spellings of one record are
