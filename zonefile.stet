@@ -6,6 +6,7 @@ part proofs/refusing, proofs/soa
 
 must only panic explicitly
 
+import ./src/dates
 import ./src/delegations
 import ./src/drafts
 import ./src/faults
@@ -45,6 +46,9 @@ pub type Seconds = records.Seconds
 pub type TextValue = records.TextValue
 pub type Timers = records.Timers
 
+// The date that a build may be given.
+pub type SerialDate = dates.SerialDate
+
 // What a build returns.
 pub type ZoneFile = zone_files.ZoneFile
 pub type Hidden = delegations.Hidden
@@ -74,6 +78,7 @@ pub type Defect = problems.Defect
 pub type BadName = names.BadName
 pub type Flaw = names.Flaw
 pub type BadMailbox = mailboxes.BadMailbox
+pub type BadDate = dates.BadDate
 
 // Returns a file for each of the plan's zones, in the plan's order, and the records that were left
 // out because a delegation hides them. `previous` has the last snapshot of each zone that has ever
