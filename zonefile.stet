@@ -82,15 +82,20 @@ pub type BadDate = dates.BadDate
 
 // Returns a file for each of the plan's zones, in the plan's order, and the records that were left
 // out because a delegation hides them. `previous` has the last snapshot of each zone that has ever
-// been published, and any other zone starts at serial 1.
-pub fn build(plan: Plan, previous: [Snapshot]) -> (List<ZoneFile>, List<Hidden>) fails Problem {
+// been published, and any other zone starts at serial 1. With `today`, a zone that's new or has
+// changed gets a serial of the form YYYYMMDDnn instead, but no serial ever goes back.
+pub fn build(
+  plan: Plan,
+  previous: [Snapshot],
+  today: SerialDate? = none,
+) -> (List<ZoneFile>, List<Hidden>) fails Problem {
   claim if succeeds {
     result.0.size == plan.zones.size
       and every at, zone in plan.zones { result.0[at].snapshot.origin == zone.origin }
   }
 
   claim if succeeds {
-    every file in result.0 { follows(file, previous) }
+    every file in result.0 { follows(file, previous, today) }
   }
 
   // `find_warnings` relies on this.
@@ -161,7 +166,7 @@ pub fn build(plan: Plan, previous: [Snapshot]) -> (List<ZoneFile>, List<Hidden>)
     proof lone_ds_is_a_fault(plan, zone, draft.records, outcome.published)
     prove rules.has_all_glue(origin, plan, outcome.published)
     proof soa_is_published(plan, zone, draft.records, outcome.published)
-    files.push(zone_files.finish(origin, outcome.published, last_published.get(origin)))
+    files.push(zone_files.finish(origin, outcome.published, last_published.get(origin), today))
     hidden.append(outcome.hidden)
   }
 
@@ -182,10 +187,10 @@ pub fn find_warnings(files: [ZoneFile]) -> List<Warning> {
 }
 
 // Whether the file's serial and `is_changed` are right for what was last published for its zone.
-spec fn follows(file: ZoneFile, previous: [Snapshot]) -> Bool {
+spec fn follows(file: ZoneFile, previous: [Snapshot], today: SerialDate?) -> Bool {
   now = file.snapshot
   last = previous.first_where(snapshot => snapshot.origin == now.origin)
-  serials.is_right_serial(now.serial, now.records, last)
+  serials.is_right_serial(now.serial, now.records, last, today)
     and file.is_changed == (last?.serial != now.serial)
 }
 

@@ -1,6 +1,7 @@
 // A finished zone. Only this module can make one, so its claims hold for every file that's
 // returned.
 
+import ./dates { SerialDate }
 import ./delegations { delegates }
 import ./names { Name }
 import ./problems { Problem }
@@ -18,8 +19,12 @@ ZoneFile is Equal
 
 // This mustn't be a method such as `ZoneFile.new`, since callers can use all of the type's `pub`
 // ones.
-pub fn finish(origin: Name, take contents: List<Record>, previous: read Snapshot?) -> ZoneFile
-    fails Problem {
+pub fn finish(
+  origin: Name,
+  take contents: List<Record>,
+  previous: read Snapshot?,
+  today: SerialDate?,
+) -> ZoneFile fails Problem {
   proved require has_soa(origin, contents)
   claim succeeds
     == (aliases_stand_alone(old contents) and ds_records_are_delegated(origin, old contents))
@@ -34,13 +39,13 @@ pub fn finish(origin: Name, take contents: List<Record>, previous: read Snapshot
   claim if succeeds {
     result.snapshot.origin == origin
       and result.snapshot.records == old contents
-      and serials.is_right_serial(result.snapshot.serial, result.snapshot.records, previous)
+      and serials.is_right_serial(result.snapshot.serial, result.snapshot.records, previous, today)
       and result.is_changed == (previous?.serial != result.snapshot.serial)
   }
 
   if find_alias_conflict(contents) is some(name) { fail :alias_conflict(name) }
   if find_lone_ds(origin, contents) is some(name) { fail :ds_without_delegation(name) }
-  serial = serials.choose_serial(contents, previous)
+  serial = serials.choose_serial(contents, previous, today)
   ZoneFile {
     snapshot: Snapshot { origin, serial, records: contents },
     is_changed: previous?.serial != serial,
