@@ -98,6 +98,13 @@ pub fn build(
     every file in result.0 { follows(file, previous, today) }
   }
 
+  // A zone's records come from the plan alone, so the date affects nothing but its serial.
+  claim if succeeds {
+    every at, zone in plan.zones {
+      result.0[at].snapshot.records == records_of(zone.origin, plan)
+    }
+  }
+
   // `find_warnings` relies on this.
   claim if succeeds { lookups.are_distinct(result.0) }
 
@@ -143,6 +150,10 @@ pub fn build(
   for done, zone in plan.zones {
     invariant files.size == done
     invariant every at in 0..done { files[at].snapshot.origin == plan.zones[at].origin }
+    invariant every at in 0..done {
+      files[at].snapshot.records == records_of(plan.zones[at].origin, plan)
+    }
+
     invariant every at in 0..done {
       rules.loses_nothing(plan.zones[at], plan, files[at].snapshot.records, hidden)
     }
@@ -192,6 +203,13 @@ spec fn follows(file: ZoneFile, previous: [Snapshot], today: SerialDate?) -> Boo
   last = previous.first_where(snapshot => snapshot.origin == now.origin)
   serials.is_right_serial(now.serial, now.records, last, today)
     and file.is_changed == (last?.serial != now.serial)
+}
+
+spec fn records_of(origin: Name, plan: Plan) -> [Record] {
+  assigned = drafts.assign(plan) catch _ { return [] }
+  draft = assigned.get(origin) else return []
+  outcome = delegations.apply(origin, draft.records, draft.server_addresses) catch _ { return [] }
+  outcome.published
 }
 
 fn by_origin(snapshots: [Snapshot]) -> Map<Name, read Snapshot> fails Problem {

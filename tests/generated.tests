@@ -2,7 +2,8 @@
 
 import json
 import random
-import zonefile { Name, Plan, Snapshot, build, find_warnings }
+import time
+import zonefile { Name, Plan, SerialDate, Snapshot, build, find_warnings }
 import ./model { line_of, model }
 import ./plans { At, Digest, Item, Items, Place, Range, Small, TypeNumber, plan_of }
 import ./reader
@@ -134,5 +135,51 @@ test "a serial advances exactly when the rest of its file changes" (steps: Items
       saved[origin] = json.encode(file.snapshot)
       served[origin] = file.text()
     }
+  }
+}
+
+// Counts from 2000-01-01 to 2099-12-31.
+type Days = Int where 0 <= it < 36_525
+
+fn date_after(days: Days) -> SerialDate {
+  date = time.Date { year: 2000, month: 1, day: 1 }.plus_days(days) else panic("not a date")
+  SerialDate("{date}")
+}
+
+fn first_serial(today: SerialDate) -> Text { "{today.date}".replace("-", "") + "00" }
+
+test "a date changes nothing in a build but its serials" (items: Items, days: Days) {
+  plan = plan_of(acceptable(items))
+  today = date_after(days)
+  (undated, undated_hidden) = build(plan, [])
+  (dated, hidden) = build(plan, [], today)
+  expect dated.map(file => file.text())
+    == undated.map(file => file.text().replace(" 1 7200 ", " {first_serial(today)} 7200 "))
+  expect hidden == undated_hidden
+  expect find_warnings(dated) == find_warnings(undated)
+}
+
+// Each step is the address of the zone's only host, and the build's date.
+test "a served serial follows the dates, in any order, and never goes back" (
+  start: u32,
+  steps: List<(At, Days?)>,
+) {
+  var last = Snapshot { origin: Name("x"), serial: start, records: [] }, last_at: At? = none
+  for (at, days) in steps {
+    today = days.map(date_after)
+    var expected = Int(last.serial)
+    if at != last_at {
+      expected = if expected == 4_294_967_295 { 1 } else { expected + 1 }
+      if today is some(day) {
+        dated = first_serial(day).to_int() else panic("not a number")
+        if dated > last.serial or last.serial - dated > 2_147_483_648 { expected = dated }
+      }
+    }
+
+    file = build(plan_of([:host(:a, [at], none, false)]), [last], today).0[0]
+    expect reader.load(file.text()).serial == expected
+    expect file.is_changed == (at != last_at)
+    last = file.snapshot
+    last_at = at
   }
 }
