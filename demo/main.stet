@@ -1,4 +1,4 @@
-// Publishes a plan as zone files: demo PLAN.json FOLDER
+// Publishes a plan as zone files: demo PLAN.json FOLDER [YYYY-MM-DD]
 //
 // Each zone's snapshot is kept in the folder, beside its file. So a second run with the same plan
 // changes no serial, and a zone that leaves the plan and comes back carries on from its last one.
@@ -6,7 +6,7 @@
 import io
 import json
 import system
-import zonefile { Name, Plan, Snapshot, ZoneFile }
+import zonefile { Name, Plan, SerialDate, Snapshot, ZoneFile }
 
 // Most disks allow 255 bytes in a file's name, and a snapshot's adds ".zone.json" to its zone's.
 const max_zone_name_size = 245
@@ -20,22 +20,27 @@ LongZoneName is Shown {
 }
 
 // A zone file that the demo didn't write, or whose snapshot has been lost.
-data NoSnapshot { file_name: Text }
+data NoSnapshot { file_name: Text, first_serial: u32 }
 
 NoSnapshot is Shown {
   fn text(self) -> Text {
-    "{@file_name} has no snapshot, so its serial would go back to 1. "
+    "{@file_name} has no snapshot, so its serial would go back to {@first_serial}. "
       + "To replace it, put its origin and serial in {@file_name}.json, with \"records\": []"
   }
 }
 
 fn main() -> u8 {
-  [plan_file, folder] = Env.args() else return io.report(2, "usage: demo PLAN.json FOLDER")
-  publish(json.decode_strict<Plan>(io.read("{plan_file}")), "{folder}")
+  args = Env.args()
+  if args.size is not 2 | 3 {
+    return io.report(2, "usage: demo PLAN.json FOLDER [YYYY-MM-DD]")
+  }
+
+  today: SerialDate? = if args.get(2) is some(date) { SerialDate("{date}") } else { none }
+  publish(json.decode_strict<Plan>(io.read("{args[0]}")), "{args[1]}", today)
   0
 }
 
-fn publish(plan: Plan, folder: Path) {
+fn publish(plan: Plan, folder: Path, today: SerialDate? = none) {
   check_name_sizes(plan)
   io.make_folders(folder)
   _lock = io.lock("{folder}/")  // Two runs at once could give one serial to different contents.
@@ -44,7 +49,7 @@ fn publish(plan: Plan, folder: Path) {
     .filter(name => name.ends_with(".zone.json"))
     .map(name => json.decode_saved<Snapshot>(io.read("{folder}/{name}")))
 
-  (files, hidden) = zonefile.build(plan, previous)
+  (files, hidden) = zonefile.build(plan, previous, today)
   check_snapshots(files, previous, Set.of(names))
   for report in hidden { io.print_error("warning: {report}") }
   for warning in zonefile.find_warnings(files) { io.print_error("warning: {warning}") }
@@ -74,7 +79,7 @@ fn check_snapshots(files: [ZoneFile], previous: [Snapshot], existing_names: Set<
   remembered = Set.of(previous.map(snapshot => snapshot.origin))
   for file in files {
     if existing_names.has(file.file_name()) and not remembered.has(file.snapshot.origin) {
-      fail NoSnapshot { file_name: file.file_name() }
+      fail NoSnapshot { file_name: file.file_name(), first_serial: file.snapshot.serial }
     }
   }
 }

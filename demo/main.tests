@@ -49,6 +49,14 @@ test "runs at the same time each get a serial of their own" {
   expect served_serial() == 3
 }
 
+test "runs at the same time each get a count of their own for the day" {
+  _ = tasks.map(
+    ["a", "b", "c"],
+    value => publish(plan_saying(value), "zones", SerialDate("2027-01-09")),
+  )
+  expect served_serial() == 2027010902
+}
+
 test "a serial that may have been served is never used for other contents" {
   simulate(() => sim.with_crashes(() => {
     publish(plan_saying("a"), "zones") catch _ {}
@@ -63,7 +71,11 @@ test "a zone file that has no snapshot isn't overwritten" {
   by_hand = "@ 3600 IN SOA ns.example.net. dns.example.net. 2027010900 7200 900 1209600 300\n"
   io.make_folders("zones")
   io.save("zones/example.com.zone", by_hand)
-  expect publish(plan_saying("a"), "zones") fails NoSnapshot { file_name: "example.com.zone" }
+  expect publish(plan_saying("a"), "zones") fails NoSnapshot {
+    file_name: "example.com.zone",
+    first_serial: 1,
+  }
+
   expect io.read_text("zones/example.com.zone") == by_hand
 
   // This is what the message says to do.
@@ -72,6 +84,14 @@ test "a zone file that has no snapshot isn't overwritten" {
     `{"origin": "example.com", "serial": 2027010900, "records": []}`,
   )
   publish(plan_saying("a"), "zones")
+  expect served_serial() == 2027010901
+}
+
+test "a date doesn't make up for a lost snapshot" {
+  today = SerialDate("2027-01-09")
+  for value in ["a", "b"] { publish(plan_saying(value), "zones", today) }
+  io.remove("zones/example.com.zone.json")
+  expect publish(plan_saying("c"), "zones", today) fails NoSnapshot { first_serial: 2027010900, .. }
   expect served_serial() == 2027010901
 }
 

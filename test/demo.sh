@@ -1,5 +1,6 @@
 #!/bin/sh
-# Runs the built demo on its own plan, and on the largest record of each type that can fill one.
+# Runs the built demo on its own plan, on the largest record of each type that can fill one, and
+# with dates.
 set -eu
 
 mkdir -p tmp
@@ -38,3 +39,30 @@ END
 
 publish_twice "$folder/largest.json" "$folder/largest"
 [ "$(grep -c 'need over 65,535 bytes' "$folder/log")" = 5 ] || fail "it warned: $(cat "$folder/log")"
+
+served='"servers": ["ns.example.net"], "contact": "dns@example.com"'
+cat > "$folder/dated.json" <<END
+{"zones": [{"origin": "example.com", $served}, {"origin": "2.0.192.in-addr.arpa", $served}],
+ "hosts": [{"name": "web.example.com", "addresses": ["192.0.2.10"]}]}
+END
+
+# Runs the demo on an empty folder, and expects the exit code $1 and the words $2. The rest are the
+# arguments after the folder.
+expect_refused() {
+  expected=$1 words=$2 code=0
+  shift 2
+  "$folder/demo" "$folder/dated.json" "$folder/dated" "$@" > "$folder/log" 2>&1 || code=$?
+  [ "$code" = "$expected" ] || fail "$* gave the exit code $code"
+  grep -qF "$words" "$folder/log" || fail "$* gave: $(cat "$folder/log")"
+  [ -z "$(ls -A "$folder/dated")" ] || fail "$* wrote something"
+}
+
+mkdir "$folder/dated"
+for date in 2027-1-9 20270109 2027-02-29 1999-12-31 2100-01-01 ''; do
+  expect_refused 1 "\"$date\" isn't a date" "$date"
+done
+expect_refused 2 'usage: demo PLAN.json FOLDER [YYYY-MM-DD]' 2027-01-09 more
+
+printed=$("$folder/demo" "$folder/dated.json" "$folder/dated" 2027-01-09)
+[ "$printed" = 'example.com.zone: serial 2027010900, changed
+2.0.192.in-addr.arpa.zone: serial 2027010900, changed' ] || fail "with a date, it printed: $printed"
