@@ -102,10 +102,23 @@ pointer of 192.0.2.25 at `25`. In code, write `range: AddressRange { first, last
  "range": {"first": "192.0.2.0", "last": "192.0.2.63"}}
 ```
 
+**For serials of the form YYYYMMDDnn, give `build` today's date.** A zone that's new or has changed then
+gets 2027010900, its next change that day gets 2027010901, and so on. An unchanged zone keeps its serial.
+
+    (files, hidden) = zonefile.build(plan, previous, today: zonefile.SerialDate("2027-01-09"))
+
+The package reads no clock. For the date in UTC, import `time` and write
+`zonefile.SerialDate("{time.date(Clock.now())}")`. `SerialDate` fails with a `BadDate`, which shows the
+text, unless that's a real date from 2000-01-01 to 2099-12-31, written exactly as YYYY-MM-DD.
+
+**A serial never goes back to match the date,** since secondary servers would ignore the change. One
+that's already ahead just advances by 1, until the date catches up. So the 101st change on 2027-01-09
+gets 2027011000, and a date that's wrongly in the future stays in the serial of each zone that it reached.
+
 **Keep every zone's last `Snapshot`,** which holds its serial and records, and save it before you
-publish the file. A zone with no snapshot starts at serial 1, and secondary servers that hold a higher
-one would ignore it. To take over an existing zone, pass `Snapshot { origin, serial, records: [] }`.
-Snapshots can be saved as JSON, and plans can be read from it.
+publish the file. A zone with no snapshot starts at serial 1, or at the date's 00, and secondary servers
+that hold a higher one would ignore it. To take over an existing zone, pass
+`Snapshot { origin, serial, records: [] }`. Snapshots can be saved as JSON, and plans can be read from it.
 
 **Publish every file, whether or not it `is_changed`.** That only compares it with its snapshot. If a
 run saved the snapshot and then failed to publish, the next run calls the zone unchanged.
@@ -118,6 +131,10 @@ over 245 bytes (without its final dot), since its snapshot's file name would the
 
     stet build demo/main.stet
     tmp/main demo/plan.json tmp/zones
+
+For dated serials, add the date as YYYY-MM-DD. If it's bad, the demo says so, writes nothing and fails.
+
+    tmp/main demo/plan.json tmp/dated 2027-01-09
 
 ## What's proved
 These hold for every plan. Most are claims on `build`, in the terms of src/rules.stet.
@@ -141,7 +158,11 @@ These hold for every plan. Most are claims on `build`, in the terms of src/rules
   really have (src/refusals.stet). So if they have none, it isn't refused.
 - **Serials follow the records.** `build` returns one file for each zone. Its serial stays the same if
   it has the same records as its previous snapshot, in any order, and otherwise becomes one that
-  secondary servers see as newer.
+  secondary servers see as newer, whatever the date.
+- **Serials show the date.** With a date, a new zone gets its YYYYMMDD00, and so does a changed one if
+  that's newer than its last serial. Any other change adds 1, or goes from 4294967295 to 1. With no
+  date, a new zone gets 1. A zone's records are the same with any date or none.
+- A `SerialDate` is accepted just when Stet's `time` reads it as a date from 2000 to 2099.
 - **Warnings are true, and none is missing.** For a build's files, `find_warnings` gives a warning just
   when a published record has that fault (src/faults.stet), with targets looked up as a resolver would
   (src/lookups.stet). How many bytes each name and record takes is only tested.
@@ -161,6 +182,7 @@ has ignore TTLs, and don't say which pointers are derived.
 - Writing the lines: that each has the right fields, with names shortened for the right zone, and
   texts and contacts escaped. That includes that each CAA, SSHFP, TLSA, DS and numbered record reads
   back with the type and data that it was given (tests/read_back.tests).
+- That the date changes nothing but the serial in a file's text, and changes no report or warning.
 - Reading hex, and that each type number is a set of its own.
 - Refusing a zone or a snapshot that's given twice, a wildcard zone, an empty list of servers or
   addresses, a delegation to the wrong servers, a bad range, and a name that a zone file can't hold.
