@@ -137,43 +137,48 @@ For dated serials, add the date as YYYY-MM-DD. If it's bad, the demo says so, wr
     tmp/main demo/plan.json tmp/dated 2027-01-09
 
 ## What's proved
-These hold for every plan. Most are claims on `build`, in the terms of src/rules.stet.
-- **No record is lost.** If a plan is built, each record that it describes is in the closest zone that
-  holds its name (or that's above it, for a delegation or a DS record), or is reported for that zone.
-  So are each zone's SOA and NS records, and its delegation from the zone above. A record is reported
-  only if it's beneath the delegation that the report names, and the zone has that delegation.
-- **A DS record is only published beside its delegation's NS records,** and never at a zone's own name.
-  That's checked on every call, and it's proved that a plan fails the check only if it has a DS record
-  with no delegation.
-- **A malformed record is always refused.** That covers a bad tag, bad hex, a wrong length, a reserved
-  type, a type that has its own form, and data of over 65,535 bytes. Reading the hex, and the numbers
-  of the types that have their own form, are only tested.
-- **Glue is complete.** If a zone's NS record names a server within the zone, the zone has every
-  address that the plan gives for it, and at least one. It has nothing else beneath a delegation,
-  apart from that delegation's own NS and DS records.
+These hold for every plan. Most are claims on `build`, in the terms of src/rules.stet. They're about a
+file's records and serial, which are in its `snapshot`. Writing those out as `text()` is only tested,
+and so are choosing TTLs and deriving pointers.
+- **No record is lost.** If a plan is built, each record that you describe is published in its zone, or
+  is reported as hidden there. Its zone is the closest that holds its name, or for a delegation or a DS
+  record, the closest above it. The same goes for each zone's SOA and NS records, and for its
+  delegation from the zone above. Every `ZoneFile` has its SOA record.
+- **A record is reported only if it's really hidden.** It's beneath the delegation that the report
+  names, and the zone publishes that delegation.
 - **Nothing is made up.** Each record that's published or reported is one of those above, or is a
   pointer to a host that has `has_reverse`.
-- **An alias stands alone.** Among a zone's records, it never shares its name with another.
+- **Glue is complete.** If a zone publishes an NS record for a server within the zone, it has every
+  address that the plan gives for that server, and at least one. It has nothing else beneath a
+  delegation, apart from that delegation's own NS and DS records.
+- **An alias never shares its name** with another of its zone's records. `build` checks that on every
+  call, and refuses a plan that would break it.
+- **A DS record is only published beside its delegation's NS records,** and never at a zone's own name.
+  `build` checks that on every call too.
+- **A malformed record is always refused.** That covers a bad tag, bad hex, a digest of the wrong length,
+  data of over 65,535 bytes, and a type number that's reserved or has an entry of its own. Nothing
+  checks that a numbered record's data suits its type. Reading hex, and which numbers have an entry of
+  their own, are only tested.
 - **A refusal is true.** The `Problem` that `build` fails with is one that the plan or its snapshots
   really have (src/refusals.stet). So if they have none, it isn't refused.
 - **Serials follow the records.** `build` returns one file for each zone. Its serial stays the same if
-  it has the same records as its previous snapshot, in any order, and otherwise becomes one that
-  secondary servers see as newer, whatever the date.
-- **Serials show the date.** With a date, a new zone gets its YYYYMMDD00, and so does a changed one if
-  that's newer than its last serial. Any other change adds 1, or goes from 4294967295 to 1. With no
-  date, a new zone gets 1. A zone's records are the same with any date or none.
+  it has the same records as the snapshot that you pass, in any order. Otherwise it becomes one that
+  secondary servers see as newer than that snapshot's, whatever the date. Nothing checks that the
+  snapshot is the one that you last published.
+- **Serials show the date, unless they're already ahead of it.** With a date, a new zone gets
+  YYYYMMDD00, and so does a changed one if that's newer than its last serial. With no date, a new zone
+  gets 1. Any other change adds 1, or goes from 4294967295 to 1. The date never affects a zone's records.
 - A `SerialDate` is accepted just when Stet's `time` reads it as a date from 2000 to 2099.
-- **Warnings are true, and none is missing.** For a build's files, `find_warnings` gives a warning just
-  when a published record has that fault (src/faults.stet), with targets looked up as a resolver would
-  (src/lookups.stet). How many bytes each name and record takes is only tested.
-- Every `ZoneFile` has its zone's SOA record.
+- **Warnings are true, and none is missing.** Given all of a build's files, `find_warnings` gives a
+  warning just when a published record has one of the faults that NOTES.md lists (src/faults.stet). It
+  looks targets up as a resolver would (src/lookups.stet). How many bytes each name and record takes is
+  only tested.
 - Shortening a name for a zone gives text that expands back to that name.
 - A text value is divided into strings of at most 255 bytes that join up to the same value.
-- `build` and `find_warnings` always come to an end.
-- No index, sum or lookup in the package's own code can go out of range. `stet release` checks this.
-
-The proofs stop at a file's `snapshot`, so they don't cover its `text()`. Those on which records a zone
-has ignore TTLs, and don't say which pointers are derived.
+- `build` and `find_warnings` never run forever.
+- No index or sum in the package's own code can go out of range. `stet release` checks this. The code
+  does call `panic` in four places, for cases that shouldn't arise, such as an invalid reverse name.
+  That no plan reaches them is only tested.
 
 ## What's only tested
 - Deriving pointers: that each address gets one, at the right name (with or without a range), and when
@@ -188,7 +193,7 @@ has ignore TTLs, and don't say which pointers are derived.
   addresses, a delegation to the wrong servers, a bad range, and a name that a zone file can't hold.
 - The order and wording of warnings, and that there's one for each record or set.
 - That a caller has no other way to get a `ZoneFile`, and that the example above runs as shown.
-- Reading plans and snapshots from JSON, and the demo.
+- Reading names and contacts from text, reading plans and snapshots from JSON, and the demo.
 - That time and memory grow in step with the plan (tests/growth.tests).
 
 Generated plans, which use every kind of entry, are compared with a plain model (tests/model.tests),
