@@ -142,9 +142,9 @@ fn zone_file_names() -> List<Text> {
 }
 
 // Returns the message with which the demo refuses a plan, if it does.
-fn refusal(plan: Plan) -> Text? {
+fn refusal(plan: Plan, today: SerialDate? = none) -> Text? {
   io.make_folders("zones")
-  publish(plan, "zones") catch failure { return "{failure}" }
+  publish(plan, "zones", today) catch failure { return "{failure}" }
   none
 }
 
@@ -168,4 +168,96 @@ test "the demo publishes all of a plan's zones or none, whatever their names" {
   is_published = refusal(plan_of_zones(origins)) is none
   expect zone_file_names().size == if is_published { 2 * origins.size } else { 0 }
   expect is_published == origins.all(origin => origin.absolute.trim_suffix(".").size <= 245)
+}
+
+const zone_path: Path = "zones/example.com.zone"
+const snapshot_path: Path = "zones/example.com.zone.json"
+
+fn folder_contents() -> Map<Text, List<u8>> {
+  Map.of(io.list_names("zones"), name => (name, io.read("zones/{name}")))
+}
+
+// Expects the demo to refuse the plan without changing any file, and returns its message.
+fn clean_refusal(plan: Plan, today: SerialDate? = none) -> Text {
+  before = folder_contents()
+  message = refusal(plan, today)
+  expect message is not none
+  expect folder_contents() == before
+  message else panic("it was published")
+}
+
+// This is how README.md says to take over a zone.
+fn empty_snapshot(serial: Int, origin: Str = "example.com") -> Text {
+  "\{\"origin\": \"{origin}\", \"serial\": {serial}, \"records\": []}"
+}
+
+// Edits the serial in the zone file, as its owner might by hand.
+fn edit_serial(serial: Int) {
+  served = served_serial() else panic("nothing is served")
+  io.save(zone_path, io.read_text(zone_path).replace(" {served} 7200 ", " {serial} 7200 "))
+}
+
+test "a snapshot that's restored from a backup can't take a serial back" {
+  today = SerialDate("2027-01-09")
+  var backups = List<List<u8>>()
+  for value in ["a", "b", "c"] {
+    publish(plan_saying(value), "zones", today)
+    backups.push(io.read(snapshot_path))
+  }
+
+  restored = each(0, 1)
+  io.save(snapshot_path, backups[restored])
+  var plan = plan_saying("d")
+  plan.zones.insert(0, Zone { ..plan.zones[0], origin: Name("a.org") })
+  expect clean_refusal(plan, SerialDate(each("2027-01-09", "2027-01-10")))
+    == "example.com.zone has the serial 2027010902, and its snapshot's is {2027010900 + restored}, "
+      + "which secondary servers wouldn't see as newer. "
+      + `To go on, put the serial 2027010902 in example.com.zone.json, with "records": []`
+
+  io.save(snapshot_path, empty_snapshot(2027010902))
+  publish(plan, "zones", today)
+  expect served_serial() == 2027010903
+}
+
+test "a serial that's raised by hand doesn't go back" {
+  publish(plan_saying("a"), "zones")
+  raised = each(50, 2_147_483_649)
+  edit_serial(raised)
+  expect clean_refusal(plan_saying("a"))
+    .contains("has the serial {raised}, and its snapshot's is 1,")
+
+  // Serials wrap around, so this one is older than the snapshot's.
+  edit_serial(4_294_967_295)
+  publish(plan_saying("a"), "zones")
+  expect served_serial() == 1
+}
+
+test "a zone file that's behind its snapshot catches up" {
+  publish(plan_saying("a"), "zones")
+  first = io.read(zone_path)
+  publish(plan_saying("b"), "zones")
+  second = folder_contents()
+  io.save(zone_path, first)
+  publish(plan_saying("b"), "zones")
+  expect folder_contents() == second
+}
+
+test "the snapshot is trusted if the SOA record runs over several lines" {
+  io.make_folders("zones")
+  io.save(
+    zone_path,
+    "@ 3600 IN SOA ns.example.net. dns.example.net. (\n  41\n  7200 900 1209600 300 )\n",
+  )
+  serial = each(41, 7)
+  io.save(snapshot_path, empty_snapshot(serial))
+  publish(plan_saying("a"), "zones")
+  expect served_serial() == serial + 1
+}
+
+test "a zone whose snapshot is lost is said to start again" {
+  publish(plan_saying("a"), "zones")
+  io.remove(snapshot_path)
+  expect clean_refusal(plan_saying("a"), SerialDate("2027-01-09"))
+    == "example.com.zone has no snapshot, so its serial would start again at 2027010900. "
+      + `To replace it, put its origin and serial in example.com.zone.json, with "records": []`
 }
