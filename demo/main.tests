@@ -261,3 +261,66 @@ test "a zone whose snapshot is lost is said to start again" {
     == "example.com.zone has no snapshot, so its serial would start again at 2027010900. "
       + `To replace it, put its origin and serial in example.com.zone.json, with "records": []`
 }
+
+// How secondary servers compare serials (RFC 1982, section 3.2).
+fn is_same_or_newer(serial: Int, held: Int) -> Bool {
+  (held <= serial and serial - held < 1 << 31) or held - serial > 1 << 31
+}
+
+// Runs the demo, which has to publish just if neither the snapshot nor its successor is behind the
+// zone file.
+fn expect_no_step_back(plan: Plan, is_dated: Bool) {
+  today: SerialDate? = if is_dated { SerialDate("2027-01-09") } else { none }
+  served = served_serial() else panic("nothing is served")
+  saved = json.decode<Snapshot>(io.read(snapshot_path))
+  next = zonefile.build(plan, [saved], today).0[0].snapshot.serial
+  if is_same_or_newer(saved.serial, served) and is_same_or_newer(next, served) {
+    publish(plan, "zones", today)
+    expect served_serial() == next
+  } else {
+    message = clean_refusal(plan, today)
+    expect ["example.com.zone ", " {served}", " {saved.serial}"].all(it => message.contains(it))
+  }
+}
+
+type Mishap = backup | restore_snapshot | restore_file | edit_file(u32) | edit_snapshot(u32)
+
+type Run { mishap: Mishap?, says_a: Bool, is_dated: Bool }
+
+test "a served serial only stays or advances, whatever is restored or edited" (runs: List<Run>) {
+  publish(plan_saying("a"), "zones")
+  var backup = folder_contents()
+  for run in runs {
+    match run.mishap {
+      none => {}
+      some(:backup) => backup = folder_contents()
+      some(:restore_snapshot) => io.save(snapshot_path, backup["example.com.zone.json"])
+      some(:restore_file) => io.save(zone_path, backup["example.com.zone"])
+      some(:edit_file(serial)) => edit_serial(serial)
+      some(:edit_snapshot(serial)) => io.save(snapshot_path, empty_snapshot(serial))
+    }
+
+    expect_no_step_back(plan_saying(if run.says_a { "a" } else { "b" }), run.is_dated)
+  }
+}
+
+// Generated serials seldom fall where "newer" turns into "older".
+test "a served serial only stays or advances, however far it is from its snapshot's" {
+  saved = each(0, 1, 2_027_010_899, 2_027_010_900, 3_000_000_000, 4_294_967_295)
+  lead = each(0, 1 << 30, 1 << 31, 3 << 30) + each(-2..=1)
+  publish(plan_saying("a"), "zones")
+  snapshot = json.decode<Snapshot>(io.read(snapshot_path))
+  io.save(snapshot_path, json.encode(Snapshot { ..snapshot, serial: u32(saved) }))
+  edit_serial((saved - lead).floor_mod(1 << 32))
+  expect_no_step_back(plan_saying(each("a", "b")), is_dated: each(false, true))
+}
+
+test "a serial doesn't go back if the disk fails or the demo crashes" {
+  publish(plan_saying("a"), "zones")
+  edit_serial(50)
+  simulate(() => sim.with_crashes(() => {
+    publish(plan_saying("b"), "zones") catch _ {}
+  }))
+
+  expect served_serial() == 50
+}
