@@ -28,6 +28,7 @@
 11. A CAA, SSHFP, TLSA or DS record, or one that's given by number, reads back from the file with
     exactly the type and data that I gave.
 12. The date affects nothing in a zone file but its serial.
+13. A serial that the demo can read in a zone file only stays or advances.
 
 ## Other rules
 - Names are ASCII, ignore case, and may leave off the final dot. A label has letters, digits, `-`, `_`
@@ -103,3 +104,10 @@
 - A target is looked up in the closest of the plan's zones, wildcards included (RFC 4592). A name that
   only has names beneath it has no records, and no wildcard answers for it. `.` isn't judged, nor is a
   name that's outside the plan's zones or that its closest zone delegates, even if it has glue.
+
+### The demo
+- When it refuses, it fails and changes no file of any zone.
+- It goes by the first serial that it can read in a zone file. One that's exactly 2^31 from the
+  snapshot's is refused, since neither is newer.
+- A snapshot that's newer than its zone file is still refused if the next serial wouldn't be (rule 13).
+  So a file at 3000000000 with a snapshot at 1 can go on to 2, but not to 2027010900.

@@ -136,6 +136,15 @@ For dated serials, add the date as YYYY-MM-DD. If it's bad, the demo says so, wr
 
     tmp/main demo/plan.json tmp/dated 2027-01-09
 
+**The demo doesn't take a zone file's serial back.** It writes nothing unless the snapshot's serial, and
+the one that it would publish, are each the file's or newer, as secondary servers see it. So it refuses
+after you restore an old snapshot, or raise a serial by hand. To go on, give the snapshot the file's
+serial and `"records": []`.
+
+**It only reads a serial that's on the same line as the word `SOA`,** as it is in the files that it
+writes. Where it finds none from 0 to 4294967295, as in most SOA records that run over several lines, it
+trusts the snapshot.
+
 ## What's proved
 These hold for every plan. Most are claims on `build`, in the terms of src/rules.stet. They're about a
 file's records and serial, which are in its `snapshot`. Writing those out as `text()` is only tested,

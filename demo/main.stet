@@ -7,6 +7,7 @@ import io
 import json
 import system
 import zonefile { Name, Plan, SerialDate, Snapshot, ZoneFile }
+import ./soa
 
 // Most disks allow 255 bytes in a file's name, and a snapshot's adds ".zone.json" to its zone's.
 const max_zone_name_size = 245
@@ -24,8 +25,20 @@ data NoSnapshot { file_name: Text, first_serial: u32 }
 
 NoSnapshot is Shown {
   fn text(self) -> Text {
-    "{@file_name} has no snapshot, so its serial would go back to {@first_serial}. "
+    "{@file_name} has no snapshot, so its serial would start again at {@first_serial}. "
       + "To replace it, put its origin and serial in {@file_name}.json, with \"records\": []"
+  }
+}
+
+// A zone file whose serial would go back, as when its snapshot has been restored from a backup.
+data StaleSnapshot { file_name: Text, served: u32, saved: u32, next: u32 }
+
+StaleSnapshot is Shown {
+  fn text(self) -> Text {
+    step = if is_behind(@saved, @served) { "" } else { " and would become {@next}" }
+    "{@file_name} has the serial {@served}, and its snapshot's is {@saved}{step}, "
+      + "which secondary servers wouldn't see as newer. "
+      + "To go on, put the serial {@served} in {@file_name}.json, with \"records\": []"
   }
 }
 
@@ -50,7 +63,7 @@ fn publish(plan: Plan, folder: Path, today: SerialDate? = none) {
     .map(name => json.decode_saved<Snapshot>(io.read("{folder}/{name}")))
 
   (files, hidden) = zonefile.build(plan, previous, today)
-  check_snapshots(files, previous, Set.of(names))
+  check_serials(files, previous, folder, Set.of(names))
   for report in hidden { io.print_error("warning: {report}") }
   for warning in zonefile.find_warnings(files) { io.print_error("warning: {warning}") }
 
@@ -75,11 +88,24 @@ fn check_name_sizes(plan: Plan) {
   }
 }
 
-fn check_snapshots(files: [ZoneFile], previous: [Snapshot], existing_names: Set<Text>) {
-  remembered = Set.of(previous.map(snapshot => snapshot.origin))
+// Refuses to replace a zone file if that could take its serial back.
+fn check_serials(files: [ZoneFile], previous: [Snapshot], folder: Path, existing_names: Set<Text>) {
+  saved_serials = Map.of(previous, snapshot => (snapshot.origin, snapshot.serial))
   for file in files {
-    if existing_names.has(file.file_name()) and not remembered.has(file.snapshot.origin) {
-      fail NoSnapshot { file_name: file.file_name(), first_serial: file.snapshot.serial }
+    file_name = file.file_name()
+    if not existing_names.has(file_name) { continue }
+
+    next = file.snapshot.serial
+    saved = saved_serials.get(file.snapshot.origin)
+      else fail NoSnapshot { file_name, first_serial: next }
+    served = soa.find_serial(io.read("{folder}/{file_name}")) else continue
+
+    // Serials wrap around, so a step on from a newer one can land on an older one.
+    if is_behind(saved, served) or is_behind(next, served) {
+      fail StaleSnapshot { file_name, served, saved, next }
     }
   }
 }
+
+// Whether a secondary server that holds `held` sees `serial` as neither that nor newer (RFC 1982).
+fn is_behind(serial: u32, held: u32) -> Bool { serial -% held >= 0x8000_0000 }

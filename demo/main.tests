@@ -232,6 +232,16 @@ test "a serial that's raised by hand doesn't go back" {
   expect served_serial() == 1
 }
 
+test "a snapshot that's newer than its file can't step on to a serial that isn't" {
+  publish(plan_saying("a"), "zones")
+  edit_serial(3_000_000_000)
+  expect clean_refusal(plan_saying("b"), SerialDate("2027-01-09"))
+    .contains("has the serial 3000000000, and its snapshot's is 1 and would become 2027010900,")
+  io.save(snapshot_path, empty_snapshot(3_000_000_000))
+  publish(plan_saying("b"), "zones", SerialDate("2027-01-09"))
+  expect served_serial() == 3_000_000_001
+}
+
 test "a zone file that's behind its snapshot catches up" {
   publish(plan_saying("a"), "zones")
   first = io.read(zone_path)
