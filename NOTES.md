@@ -1,11 +1,7 @@
 # Notes
 
 ## Open questions
-- **What should a changed zone get if its serial is already past the date's?** That happens after 100
-  changes in a day, after a build with a later date, or on taking over a serial such as 3000000000.
-  Secondary servers would ignore the date's serial, against rule 5, so the zone advances by 1 instead.
-  Its serial then doesn't show the day of the change: 2027010999 is followed by 2027011000, and
-  2027013199 by 2027013200. The build isn't refused, and there's no warning.
+None.
 
 ## Rules that must always hold
 1. An alias never shares its name with another record, or with a second alias.
@@ -67,7 +63,8 @@
 ### Serials and dates
 - With no date, a serial starts at 1, advances by 1, and goes from 4294967295 to 1.
 - With a date, a new zone gets YYYYMMDD00. So does a changed one, if secondary servers would see that
-  as newer than its last serial. Otherwise it advances as it would with no date.
+  as newer than its last serial. Otherwise it advances as it would with no date, with no refusal or
+  warning. So 2027010999 is followed by 2027011000, and 2027013199 by 2027013200.
 - Serials wrap around, so YYYYMMDD00 is also newer than one that's over 2^31 above it, such as
   4294967295. It isn't newer than one that's exactly 2^31 above it.
 - A zone that hasn't changed keeps its serial, whatever its form and whatever the date.
