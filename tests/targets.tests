@@ -1,5 +1,8 @@
-import zonefile { Kind, MailServer, Name, Plan, Pointer, Reason, Service, TextEntry, Warning, Zone }
-import ./helpers { alias, delegation, host, warnings_of, zone }
+import zonefile {
+  Kind, MailServer, Name, Plan, Pointer, Reason, Service, TextEntry, Warning, Zone, build,
+  find_warnings,
+}
+import ./helpers { alias, delegation, host, lines, warnings_of, zone }
 
 fn warning(origin: Str, name: Str, kind: Kind, target: Str, reason: Reason) -> Warning {
   Warning { zone: Name(origin), name: Name(name), kind, target: Name(target), reason }
@@ -102,4 +105,53 @@ test "hidden records, pointers and primary servers aren't judged" {
   }
 
   expect warnings_of(plan) == []
+}
+
+test "a target that's an address or a short name gets a warning" {
+  plan = Plan {
+    zones: [Zone { ..zone("example.com", server: "192.0.2.53"), primary: Name("ns1") }],
+    hosts: [host("web.example.com", "192.0.2.10")],
+    aliases: [alias("www.example.com", "web"), alias("old.example.com", "www.example.com")],
+    mail_servers: ["192.0.2.25", "mail", ".", "mail.example.net", "25.example.net"].map(
+      server => mail("example.com", server)
+    ),
+    services: [Service { name: Name("_sip._tcp.example.com"), target: Name("sip"), port: 5060 }],
+    pointers: [Pointer { name: Name("example.com"), target: Name("web") }],
+  }
+
+  (files, _) = build(plan, [])
+  expect lines(files[0]).has("@ 3600 IN NS 192.0.2.53.")
+  expect find_warnings(files).map(found => "{found}")
+    == [
+      "the NS record of example.com. in example.com. has the target 192.0.2.53.",
+      "the MX record of example.com. in example.com. has the target 192.0.2.25.",
+      "the MX record of example.com. in example.com. has the target mail.",
+      "the SRV record of _sip._tcp.example.com. in example.com. has the target sip.",
+      "the CNAME record of www.example.com. in example.com. has the target web.",
+    ].map(
+      start => "{start}, which looks like an address or a short name, where a full name is needed"
+    )
+}
+
+test "a short name that's one of the plan's zones is a full name" {
+  var plan = Plan {
+    zones: [zone("example.com"), zone("lan")],
+    aliases: [alias("www.example.com", "lan")],
+    mail_servers: [mail("example.com", "lan")],
+  }
+
+  expect warnings_of(plan)
+    == [warning("example.com", "example.com", :mx, "lan", :target_without_address)]
+  plan.hosts.push(host("lan", "192.0.2.20"))
+  expect warnings_of(plan) == []
+}
+
+test "a name that the plan's zones delegate is a full name, whatever it looks like" {
+  plan = Plan {
+    zones: [zone(each(".", "53"), server: "ns.53")],
+    hosts: [host("ns.53", "::1")],
+    delegations: [delegation("2.53", "ns.53")],
+  }
+
+  expect judge(plan, "192.0.2.53") is none
 }
