@@ -43,6 +43,7 @@ pub spec fn is_server_fault(reason: Reason, target: Name, files: [ZoneFile]) -> 
     :target_without_address => is_judged(target, files) and every data: Data {
       if finds(data, target, files) { data is not :address(_) | :cname(_) }
     }
+    :target_not_full_name => is_not_full_name(target, files)
     else => false
   }
 }
@@ -53,7 +54,23 @@ pub spec fn is_alias_fault(reason: Reason, name: Name, target: Name, files: [Zon
     :circle => every end: Name { not ends_at(target, end, files) }
     :dead_end => not (name.absolute == "arpa." or name.absolute.ends_with(".arpa."))
       and any end: Name { ends_at(target, end, files) and has_no_records(end, files) }
+    :target_not_full_name => is_not_full_name(target, files)
     else => false
+  }
+}
+
+pub spec fn is_not_full_name(name: Name, files: [ZoneFile]) -> Bool {
+  is_short_or_numeric(name) and every file in files { not name.is_within(file.snapshot.origin) }
+}
+
+// Whether the name's last label, which runs from `start` to the final dot, is its only one or has
+// only digits. The root has no label.
+pub spec fn is_short_or_numeric(name: Name) -> Bool {
+  text = name.absolute
+  end = text.size - 1
+  text != "." and any start in 0..end {
+    (start == 0 and every at in 0..end { text[at] != '.' })
+      or (start > 0 and text[start - 1] == '.' and every at in start..end { text[at] is '0'..='9' })
   }
 }
 

@@ -3,7 +3,8 @@
 import json
 import random
 import time
-import zonefile { Name, Plan, SerialDate, Snapshot, build, find_warnings }
+import zonefile { MailServer, Name, Plan, SerialDate, Service, Snapshot, build, find_warnings }
+import ./helpers { alias, zone }
 import ./model { line_of, model }
 import ./plans { At, Digest, Item, Items, Place, Range, Small, TypeNumber, plan_of }
 import ./reader
@@ -89,6 +90,18 @@ test "any three aliases get the warnings that the model says" {
   }
 
   expect compare_with_model(plan_of(items))
+}
+
+// Generated plans have few spellings of a name.
+test "a target of any shape gets the warning that the model says" {
+  target = each("", "a.", "1.", "1.2.3.") + each("x", "y", "0", "53", "5a", "a5", "5-3", "-5")
+  var plan = plan_of([])
+  if each(false, true) { plan.zones.push(zone("53")) }
+  plan.aliases = [alias("a.x", target), alias("b.x", "a.x"), alias("1.0.192.in-addr.arpa", target)]
+  plan.mail_servers = [MailServer { domain: Name("x"), server: Name(target) }]
+  plan.services = [Service { name: Name("x"), target: Name(target), port: 1 }]
+  plan.zones.push(zone("z.ip6.arpa", server: target))
+  expect compare_with_model(plan)
 }
 
 fn is_acceptable(items: [Item]) -> Bool { model(plan_of(items)).problems.is_empty() }

@@ -4,12 +4,15 @@
 import zonefile { Kind, Name, Reason, Warning }
 import ./reader { Line, Loaded }
 
+const digits = ascii_set("0123456789")
+
 pub fn target_warnings(zones: [Loaded]) -> List<Warning> {
   var found = List<Warning>()
   for zone in zones {
     for line in zone.lines {
       target = line.value.words().list().last() else continue
       reason = match line.kind {
+        "CNAME" | "NS" | "MX" | "SRV" if needs_full_name(target, zones) => :target_not_full_name
         "CNAME" => chain_fault(line.name, [target], zones)
         "NS" | "MX" | "SRV" => server_fault(target, zones)
         else => none
@@ -26,6 +29,13 @@ pub fn target_warnings(zones: [Loaded]) -> List<Warning> {
   }
 
   found
+}
+
+fn needs_full_name(target: Str, zones: [Loaded]) -> Bool {
+  labels = target.split('.').filter(label => label != "")
+  last = labels.last() else return false
+  (labels.size == 1 or last.trim_chars(digits).is_empty())
+    and not zones.any(zone => zone.origin == "." or ancestry(target).has(zone.origin))
 }
 
 fn chain_fault(alias: Str, chain: [Text], zones: [Loaded]) -> Reason? {
