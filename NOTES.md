@@ -16,9 +16,10 @@ None.
 6. A text value reads back as I gave it, however long it is and whatever it holds.
 7. A warning never changes a file or a serial, or stops a build.
 8. Each warning is true of the published files, and no fault listed under Warnings goes unreported.
-9. Programs that call `build`, their JSON plans and their saved snapshots keep working. But refusals
-   and types of record may gain cases, and plans and warnings may gain fields that have defaults. A
-   caller that lists every case or field has to allow for them.
+9. Programs that call `build`, their JSON plans and their saved snapshots keep working. Every plan
+   that builds keeps its files and serials. But refusals, types of record and reasons for warnings may
+   gain cases, and plans and warnings may gain fields that have defaults. A caller that lists every
+   case or field has to allow for them.
 10. A DS record is only ever published beside its delegation's NS records, in the zone above, and
     never in the child.
 11. A CAA, SSHFP, TLSA or DS record, or one that's given by number, reads back from the file with
@@ -92,15 +93,18 @@ None.
 ### Warnings
 - There's one for each alias whose chain goes round in a circle, or ends at a name with no records.
   The latter is allowed if the alias's own name is within `arpa`.
-- There's one for each NS, MX or SRV record whose target is an alias, or else has no address. The
-  targets of pointers, and a zone's primary, aren't judged.
+- There's one for each NS, MX or SRV record whose target is an alias, or else has no address.
+- There's one for each NS, MX, SRV or alias record whose own target is in none of the plan's zones, and
+  has just one label or ends in a label of only digits. A name beneath a delegation still counts as in
+  its zone, so a plan that has the root zone never gets this warning.
+- The target `.`, the targets of pointers, and a zone's primary aren't judged.
 - There's one for each set of records of one name and type that needs over 65,535 bytes. That counts
   16, plus the name, plus 12 and the data for each record, in DNS's wire form without compression.
 - Only published records are judged, in each zone that publishes them. So a zone's NS record and its
   copy in the zone above each get a warning, and so do two MX records with one bad target.
 - A target is looked up in the closest of the plan's zones, wildcards included (RFC 4592). A name that
-  only has names beneath it has no records, and no wildcard answers for it. `.` isn't judged, nor is a
-  name that's outside the plan's zones or that its closest zone delegates, even if it has glue.
+  only has names beneath it has no records, and no wildcard answers for it. A name isn't looked up if
+  it's outside the plan's zones or its closest zone delegates it, even if it has glue.
 
 ### The demo
 - When it refuses, it fails and changes no file of any zone.

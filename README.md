@@ -68,9 +68,12 @@ Building a plan is the only way to get a `ZoneFile`.
 
 **Records that can't work are still published,** so pass all of a build's files to `find_warnings`. It
 finds aliases that lead into a circle or to nothing, NS, MX and SRV targets that are aliases or have no
-address, and sets of records that are too large for a DNS message. A `Warning` has the `zone`, `name`,
-`kind`, `target` and `reason`, and prints as a sentence. If its kind is `other`, it has a `type_number`
-too. NOTES.md has the exact rules.
+address, targets such as `mail` or `192.0.2.53` where a full name is needed, and sets of records that
+are too large for a DNS message.
+
+A `Warning` has the `zone`, `name`, `kind`, `target` and `reason`, and prints as a sentence. If its kind
+is `other`, it has a `type_number` too. Later versions may add reasons, so allow for that in a `match`.
+NOTES.md has the exact rules.
 
 **Fingerprints, digests and data are given in hex,** in either case and with any spaces. In code, these
 entries are a `CaaEntry`, `SshfpEntry`, `TlsaEntry`, `DsEntry` and `OtherEntry`, with the same fields.

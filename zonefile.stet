@@ -185,7 +185,7 @@ pub fn build(
 }
 
 // Returns a warning for each fault in the published records, such as an alias that leads nowhere.
-// Pass all of one build's files, since a target is only judged if its zone is among them.
+// Pass all of one build's files, since a target is judged by the zones that are among them.
 pub fn find_warnings(files: [ZoneFile]) -> List<Warning> {
   // Each warning is true of the files, and each true one is given.
   claim if lookups.are_distinct(files) {

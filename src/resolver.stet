@@ -73,6 +73,13 @@ pub fn Resolver.look_up(self, name: Name) -> Answer {
   index.look_up(name)
 }
 
+// Whether any of the zones holds the name, even beneath a delegation.
+pub fn Resolver.holds(self, name: Name) -> Bool {
+  claim result == any file in @files { name.is_within(file.snapshot.origin) }
+
+  @origins.closest(name) is not none
+}
+
 // One zone's names, by their text. A name is `existing` if it has records or names beneath it.
 type Index {
   cuts: Domains,

@@ -129,6 +129,7 @@ fn Judge.alias_fault(self, name: Name, target: Name) -> Reason? {
   }
 
   proof if are_distinct(files) and is_target(target, files) { ends_agree(self, target) }
+  if @is_not_full_name(target) { return :target_not_full_name }
   end = destination(target, @next, @ends) else return :circle
 
   // A classless delegation has an alias for every address, whether or not it's in use.
@@ -143,11 +144,28 @@ fn Judge.server_fault(self, target: Name) -> Reason? {
     }
   }
 
+  if @is_not_full_name(target) { return :target_not_full_name }
   match @resolver.look_up(target) {
     :alias(_) => :target_is_alias
     :other_records | :no_records => :target_without_address
     :address | :unknown => none
   }
+}
+
+fn Judge.is_not_full_name(self, target: Name) -> Bool {
+  claim result == faults.is_not_full_name(target, @resolver.files)
+
+  is_short_or_numeric(target) and not @resolver.holds(target)
+}
+
+// No top-level domain has only digits, so such a name was most likely meant as an address.
+fn is_short_or_numeric(name: Name) -> Bool {
+  claim result == faults.is_short_or_numeric(name)
+
+  if name.is_root() { return false }
+  labels = name.absolute.bytes[..name.absolute.size - 1]
+  dot = labels.find_last('.') else return true
+  labels[dot + 1..].all(byte => byte.is_digit())
 }
 
 fn size_warnings(zone: Snapshot) -> List<Warning> {

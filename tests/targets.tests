@@ -84,7 +84,8 @@ test "a name that's delegated away isn't judged, unless it's in a zone of the pl
     delegations: [delegation("lab.x", "ns.example.net")],
   }
 
-  expect judge(plan, each("lab.x", "a.lab.x", "hidden.lab.x", "y")) is none
+  expect judge(plan, each("lab.x", "a.lab.x", "hidden.lab.x", "a.y")) is none
+  expect judge(plan, "y") == :target_not_full_name
   expect judge(plan, "a.ours.lab.x") == :target_without_address
 }
 
