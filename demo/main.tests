@@ -334,3 +334,17 @@ test "a serial doesn't go back if the disk fails or the demo crashes" {
 
   expect served_serial() == 50
 }
+
+test "a snapshot whose origin is mistyped isn't overwritten" {
+  mistyped = empty_snapshot(2026123107, "exmaple.com")
+  io.make_folders("zones")
+  io.save(snapshot_path, mistyped)
+  if each(false, true) { io.save("zones/exmaple.com.zone.json", mistyped) }
+  expect clean_refusal(plan_saying("a"))
+    == "example.com.zone.json has the origin exmaple.com., but is the snapshot file of example.com. "
+      + "To go on, correct its origin or move it away"
+
+  io.save(snapshot_path, empty_snapshot(2026123107, "Example.COM."))
+  publish(plan_saying("a"), "zones")
+  expect served_serial() == 2026123108
+}
