@@ -2,7 +2,7 @@ import sim
 import system { FakeDisk }
 import tasks
 import unix { Stderr }
-import zonefile { Alias, Mailbox, Name, TextEntry, Zone }
+import zonefile { Alias, Host, Mailbox, Name, TextEntry, Zone }
 
 with Fs, Disk, FileInfo, FileControl = FakeDisk.new()
 
@@ -347,4 +347,42 @@ test "a snapshot whose origin is mistyped isn't overwritten" {
   io.save(snapshot_path, empty_snapshot(2026123107, "Example.COM."))
   publish(plan_saying("a"), "zones")
   expect served_serial() == 2026123108
+}
+
+table Owner | origin: Str      | snapshot_name: Str {
+  plain     | "example.com."   | "example.com.zone.json"
+  classless | "0/26.192.arpa." | "0+26.192.arpa.zone.json"
+  root      | "."              | "@.zone.json"
+}
+
+test "no zone's snapshot is overwritten with another's, whichever files hold them" {
+  io.make_folders("zones")
+  var holders = Map<Owner, Owner>(), planned = List<Owner>()
+  for owner in Owner.all {
+    if each(false, true) { planned.push(owner) }
+    held = Owner.all.get(each(0..=Owner.all.size)) else continue
+    io.save("zones/{owner.snapshot_name}", empty_snapshot(7, held.origin))
+    holders[owner] = held
+  }
+
+  var plan = plan_of_zones(planned.map(owner => Name(owner.origin)))
+  if planned.has(:root) {
+    plan.hosts = [Host { name: Name("ns.example.net"), addresses: [:v4(1)] }]
+  }
+
+  if planned.first_where(owner => holders.get(owner) is some(held) and held != owner)
+      is some(owner) {
+    expect clean_refusal(plan).starts_with(
+      "{owner.snapshot_name} has the origin {holders[owner].origin}, "
+        + "but is the snapshot file of {owner.origin} "
+    )
+  } else if Set.of(holders.values()).size < holders.size {
+    expect clean_refusal(plan).ends_with("has two previous snapshots")
+  } else {
+    publish(plan, "zones")
+  }
+
+  for owner, held in holders {
+    expect json.decode<Snapshot>(io.read("zones/{owner.snapshot_name}")).origin == Name(held.origin)
+  }
 }
