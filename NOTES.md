@@ -26,6 +26,7 @@ None.
     exactly the type and data that I gave.
 12. The date affects nothing in a zone file but its serial.
 13. A serial that the demo can read in a zone file only stays or advances.
+14. The demo never overwrites one zone's snapshot with another's.
 
 ## Other rules
 - Names are ASCII, ignore case, and may leave off the final dot. A label has letters, digits, `-`, `_`
@@ -112,3 +113,5 @@ None.
   snapshot's is refused, since neither is newer.
 - A snapshot that's newer than its zone file is still refused if the next serial wouldn't be (rule 13).
   So a file at 3000000000 with a snapshot at 1 can go on to 2, but not to 2027010900.
+- It reads every file whose name ends in `.zone.json`. One that isn't named for a zone of the plan may
+  have any origin, and counts as that origin's snapshot.

@@ -64,7 +64,7 @@ $ORIGIN 2.0.192.in-addr.arpa.
 `build` returns a `ZoneFile` for each zone, with `text()`, `file_name()`, `is_changed` and `snapshot`.
 It also returns the records that it left out because they're `Hidden` beneath a delegation. It fails
 with a `Problem` (src/problems.stet) if the plan can't be published, as when an alias shares its name.
-Building a plan is the only way to get a `ZoneFile`.
+Building a plan is the only way to get a `ZoneFile`, but `origin.zone_file_name()` gives its name sooner.
 
 **Records that can't work are still published,** so pass all of a build's files to `find_warnings`. It
 finds aliases that lead into a circle or to nothing, NS, MX and SRV targets that are aliases or have no
@@ -129,8 +129,9 @@ run saved the snapshot and then failed to publish, the next run calls the zone u
 ## The demo
 demo/main.stet publishes a JSON plan to a folder, and keeps the snapshots there. Run it twice, and
 then edit the plan, to see which serials move. It prints hidden records and warnings to standard
-error. It writes nothing if it would replace a zone file that has no snapshot, or if a zone's name has
-over 245 bytes (without its final dot), since its snapshot's file name would then have over 255.
+error. It writes nothing if it would replace a zone file that has no snapshot, or if the snapshot file of
+one of the plan's zones holds another origin. The same goes if a zone's name has over 245 bytes (without
+its final dot), since its snapshot's file name would then have over 255.
 
     stet build demo/main.stet
     tmp/main demo/plan.json tmp/zones

@@ -30,6 +30,16 @@ NoSnapshot is Shown {
   }
 }
 
+// The snapshot file of the plan's zone `origin`, which holds a snapshot of `found` instead.
+data WrongOrigin { file_name: Text, origin: Name, found: Name }
+
+WrongOrigin is Shown {
+  fn text(self) -> Text {
+    "{@file_name} has the origin {@found}, but is the snapshot file of {@origin} "
+      + "To go on, correct its origin or move it away"
+  }
+}
+
 // A zone file whose serial would go back, as when its snapshot has been restored from a backup.
 data StaleSnapshot { file_name: Text, served: u32, saved: u32, next: u32 }
 
@@ -58,10 +68,7 @@ fn publish(plan: Plan, folder: Path, today: SerialDate? = none) {
   io.make_folders(folder)
   _lock = io.lock("{folder}/")  // Two runs at once could give one serial to different contents.
   names = io.list_names(folder)
-  previous = names
-    .filter(name => name.ends_with(".zone.json"))
-    .map(name => json.decode_saved<Snapshot>(io.read("{folder}/{name}")))
-
+  previous = read_snapshots(plan, folder, names)
   (files, hidden) = zonefile.build(plan, previous, today)
   check_serials(files, previous, folder, Set.of(names))
   for report in hidden { io.print_error("warning: {report}") }
@@ -86,6 +93,19 @@ fn check_name_sizes(plan: Plan) {
       fail LongZoneName { origin: zone.origin }
     }
   }
+}
+
+// Refuses a snapshot that's in the file of another of the plan's zones, which would overwrite it.
+fn read_snapshots(plan: Plan, folder: Path, existing_names: [Text]) -> List<Snapshot> {
+  owners = Map.of(plan.zones, zone => ("{zone.origin.zone_file_name()}.json", zone.origin))
+  existing_names.filter(name => name.ends_with(".zone.json")).map(file_name => {
+    snapshot = json.decode_saved<Snapshot>(io.read("{folder}/{file_name}"))
+    if owners.get(file_name) is some(origin) and origin != snapshot.origin {
+      fail WrongOrigin { file_name, origin, found: snapshot.origin }
+    }
+
+    snapshot
+  })
 }
 
 // Refuses to replace a zone file if that could take its serial back.

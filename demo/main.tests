@@ -349,10 +349,11 @@ test "a snapshot whose origin is mistyped isn't overwritten" {
   expect served_serial() == 2026123108
 }
 
+// These are in the order of their files, since the demo names the first one that's wrong.
 table Owner | origin: Str      | snapshot_name: Str {
-  plain     | "example.com."   | "example.com.zone.json"
   classless | "0/26.192.arpa." | "0+26.192.arpa.zone.json"
   root      | "."              | "@.zone.json"
+  plain     | "example.com."   | "example.com.zone.json"
 }
 
 test "no zone's snapshot is overwritten with another's, whichever files hold them" {

@@ -155,6 +155,11 @@ spec fn expanded(written: [u8], origin: [u8]) -> [u8] {
   if origin == "." { written + "." } else { written + "." + origin }
 }
 
+// Returns the `file_name()` of the zone that has this origin, for use before it's built.
+pub fn Name.zone_file_name(self) -> Text {
+  if @is_root() { "@.zone" } else { @absolute.replace("/", "+") + "zone" }
+}
+
 // Returns bytes that sort in DNS's canonical order (RFC 4034, section 6.1), which compares names by
 // their labels from right to left. A zero follows each label, so that it sorts before a longer one.
 internal fn Name.sort_key(self) -> List<u8> {

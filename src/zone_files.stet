@@ -55,10 +55,7 @@ pub fn finish(
 pub fn ZoneFile.text(self) -> Text { writer.zone_text(@snapshot) }
 
 // Returns a name such as example.com.zone, which no other zone has and which never has a slash.
-pub fn ZoneFile.file_name(self) -> Text {
-  origin = @snapshot.origin
-  if origin.is_root() { "@.zone" } else { origin.absolute.replace("/", "+") + "zone" }
-}
+pub fn ZoneFile.file_name(self) -> Text { @snapshot.origin.zone_file_name() }
 
 pub spec fn has_soa(origin: Name, contents: [Record]) -> Bool {
   any record in contents { record.name == origin and record.data is :soa(_) }
