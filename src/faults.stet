@@ -11,7 +11,31 @@ import ./zone_files { ZoneFile }
 
 pub spec fn is_true(warning: Warning, files: [ZoneFile]) -> Bool {
   any file in files {
-    is_about_target(warning, file.snapshot, files) or is_about_size(warning, file.snapshot)
+    is_about_target(warning, file.snapshot, files)
+      or is_about_size(warning, file.snapshot)
+      or is_about_host_name(warning, file.snapshot)
+  }
+}
+
+pub spec fn is_about_host_name(warning: Warning, zone: Snapshot) -> Bool {
+  warning.zone == zone.origin
+    and warning.target is none
+    and warning.reason is :illegal_host_name
+    and warning.kind is :a | :aaaa
+    and not is_host_name(warning.name)
+    and any record in zone.records {
+      record.name == warning.name and record.data.record_type() == warning.record_type()
+    }
+}
+
+// Each label ends at a dot, and begins after one or at the start.
+pub spec fn is_host_name(name: Name) -> Bool {
+  text = name.absolute
+  every at in 0..text.size {
+    text[at] is not '_' | '/'
+      and if text[at] == '-' {
+        0 < at < text.size - 1 and text[at - 1] != '.' and text[at + 1] != '.'
+      }
   }
 }
 

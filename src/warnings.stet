@@ -19,6 +19,7 @@ pub table Reason         | advice: Str {
   target_without_address | "has no address"
   too_large              | "need over 65,535 bytes, which no DNS message can hold"
   target_not_full_name   | "looks like an address or a short name, where a full name is needed"
+  illegal_host_name      | "have a name that no host may have, with _ or /, or a label that begins or ends with -"
 }
 
 // `zone` publishes a record of this name and type that can't work. `target` is that record's own,

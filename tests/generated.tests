@@ -4,11 +4,11 @@ import json
 import random
 import time
 import zonefile { MailServer, Name, Plan, SerialDate, Service, Snapshot, build, find_warnings }
-import ./helpers { alias, zone }
+import ./helpers { alias, host, zone }
 import ./model { line_of, model }
 import ./plans { At, Digest, Item, Items, Place, Range, Small, TypeNumber, plan_of }
 import ./reader
-import ./warning_model { target_warnings }
+import ./warning_model { model_warnings }
 
 // Returns whether the plan was accepted.
 fn compare_with_model(plan: Plan) -> Bool {
@@ -22,7 +22,7 @@ fn compare_with_model(plan: Plan) -> Bool {
   loaded = files.map(file => reader.load(file.text()))
   expect loaded.map(zone => (zone.origin, zone.lines)) == expected.files
   expect hidden == expected.hidden
-  expect find_warnings(files) == target_warnings(loaded)
+  expect find_warnings(files) == model_warnings(loaded)
 
   // The proofs are about snapshots, so a file has to say just what its snapshot does.
   expect loaded.map(zone => zone.lines) == files.map(file => file.snapshot.records.map(line_of))
@@ -101,6 +101,15 @@ test "a target of any shape gets the warning that the model says" {
   plan.mail_servers = [MailServer { domain: Name("x"), server: Name(target) }]
   plan.services = [Service { name: Name("x"), target: Name(target), port: 1 }]
   plan.zones.push(zone("z.ip6.arpa", server: target))
+  expect compare_with_model(plan)
+}
+
+test "a host's name of any shape gets the warnings that the model says" {
+  label = each("a", "-", "_", "/") + each("", "1", "-", "_") + each("", "a", "-")
+  name = each("{label}.x", "*.{label}.x", "a.{label}")
+  var plan = plan_of([:root_zone])
+  plan.hosts.extend(["192.0.2.9", "192.0.2.10", "2001:db8::1f"].map(at => host(name, at)))
+  plan.mail_servers = [MailServer { domain: Name(name), server: Name(name) }]
   expect compare_with_model(plan)
 }
 

@@ -1,34 +1,52 @@
-// A slow, plain model of the warnings about targets, from NOTES.md. It sees only the files' text,
-// as the reader loads it.
+// A slow, plain model of the warnings about targets and host names, from NOTES.md. It sees only the
+// files' text, as the reader loads it.
 
 import zonefile { Kind, Name, Reason, Warning }
 import ./reader { Line, Loaded }
 
 const digits = ascii_set("0123456789")
 
-pub fn target_warnings(zones: [Loaded]) -> List<Warning> {
-  var found = List<Warning>()
-  for zone in zones {
-    for line in zone.lines {
-      target = line.value.words().list().last() else continue
-      reason = match line.kind {
-        "CNAME" | "NS" | "MX" | "SRV" if needs_full_name(target, zones) => :target_not_full_name
-        "CNAME" => chain_fault(line.name, [target], zones)
-        "NS" | "MX" | "SRV" => server_fault(target, zones)
-        else => none
-      }
+pub fn model_warnings(zones: [Loaded]) -> List<Warning> {
+  zones.flat_map(zone => target_warnings(zone, zones) + host_name_warnings(zone))
+}
 
-      found.push(Warning {
-        reason: reason else continue,
-        zone: Name(zone.origin),
-        name: Name(line.name),
-        kind: Kind.from_name(line.kind.lower_ascii()) else panic("not a type"),
-        target: Name(target),
-      })
+fn Line.warning(self, zone: Loaded, target: Name?, reason: Reason) -> Warning {
+  kind = Kind.from_name(@kind.lower_ascii()) else panic("not a type")
+  Warning { zone: Name(zone.origin), name: Name(@name), kind, target, reason }
+}
+
+fn target_warnings(zone: Loaded, zones: [Loaded]) -> List<Warning> {
+  var found = List<Warning>()
+  for line in zone.lines {
+    target = line.value.words().list().last() else continue
+    reason = match line.kind {
+      "CNAME" | "NS" | "MX" | "SRV" if needs_full_name(target, zones) => :target_not_full_name
+      "CNAME" => chain_fault(line.name, [target], zones)
+      "NS" | "MX" | "SRV" => server_fault(target, zones)
+      else => none
+    }
+
+    if reason is some(fault) { found.push(line.warning(zone, Name(target), fault)) }
+  }
+
+  found
+}
+
+fn host_name_warnings(zone: Loaded) -> List<Warning> {
+  var found = List<Warning>()
+  for line in zone.lines {
+    if line.kind is "A" | "AAAA" and not line.name.split('.').all(is_host_label) {
+      found.push_unique(line.warning(zone, none, :illegal_host_name))
     }
   }
 
   found
+}
+
+fn is_host_label(label: Str) -> Bool {
+  label == "*"
+    or (label.trim_chars("-") == label
+      and label.bytes.all(byte => byte.is_letter() or byte.is_digit() or byte == '-'))
 }
 
 fn needs_full_name(target: Str, zones: [Loaded]) -> Bool {
