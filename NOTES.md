@@ -101,6 +101,8 @@ None.
 - The target `.`, the targets of pointers, and a zone's primary aren't judged.
 - There's one for each set of records of one name and type that needs over 65,535 bytes. That counts
   16, plus the name, plus 12 and the data for each record, in DNS's wire form without compression.
+- There's one for each set of A or AAAA records whose full name has `_` or `/`, or a label that begins
+  or ends with `-`, even if it's glue. A leading `*` is fine, and other types may have such names.
 - Only published records are judged, in each zone that publishes them. So a zone's NS record and its
   copy in the zone above each get a warning, and so do two MX records with one bad target.
 - A target is looked up in the closest of the plan's zones, wildcards included (RFC 4592). A name that

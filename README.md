@@ -68,8 +68,8 @@ Building a plan is the only way to get a `ZoneFile`, but `origin.zone_file_name(
 
 **Records that can't work are still published,** so pass all of a build's files to `find_warnings`. It
 finds aliases that lead into a circle or to nothing, NS, MX and SRV targets that are aliases or have no
-address, targets such as `mail` or `192.0.2.53` where a full name is needed, and sets of records that
-are too large for a DNS message.
+address, targets such as `mail` or `192.0.2.53` where a full name is needed, addresses at names such as
+`my_db.example.com` that no host may have, and sets of records that are too large for a DNS message.
 
 A `Warning` has the `zone`, `name`, `kind`, `target` and `reason`, and prints as a sentence. If its kind
 is `other`, it has a `type_number` too. Later versions may add reasons, so allow for that in a `match`.
@@ -211,9 +211,9 @@ and so are choosing TTLs and deriving pointers.
 
 Generated plans, which use every kind of entry, are compared with a plain model (tests/model.tests),
 through a separate zone file reader. That covers each line and its order, each report and each refusal
-of a plan. A second model (tests/warning_model.tests) covers the warnings about targets. No real name
-server has loaded the files in these tests. A plan of 100,000 hosts and 1,000 zones, which makes half a
-million lines, takes under two seconds with its warnings.
+of a plan. A second model (tests/warning_model.tests) covers the warnings about targets and host names.
+No real name server has loaded the files in these tests. A plan of 100,000 hosts and 1,000 zones, which
+makes half a million lines, takes under two seconds with its warnings.
 
 The ranges of TTLs, ports and a record's other numbers, and the limit of 65,279 bytes on a text, are
 types. They're checked at run time when a plan is read from JSON. In code, use `Seconds.of`, `u8.of`,

@@ -50,7 +50,10 @@ pub fn find(files: [ZoneFile]) -> List<Warning> {
   }
 
   judge = Judge(files)
-  files.flat_map(file => judge.target_warnings(file.snapshot) + size_warnings(file.snapshot))
+  files.flat_map(file => {
+    zone = file.snapshot
+    judge.target_warnings(zone) + size_warnings(zone) + host_name_warnings(zone)
+  })
 }
 
 // `next` has each alias's target that's an alias in turn, if only by a wildcard, with its own
@@ -180,4 +183,38 @@ fn size_warnings(zone: Snapshot) -> List<Warning> {
     reason: :too_large,
     type_number: record_type.number,
   })
+}
+
+fn host_name_warnings(zone: Snapshot) -> List<Warning> {
+  claim every warning: Warning {
+    result.has(warning) == faults.is_about_host_name(warning, zone)
+  }
+
+  illegal =
+    zone.records.filter(record => record.data is :address(_) and not is_host_name(record.name))
+  Set.of(illegal.map(record => (record.name, record.data.kind()))).map(((name, kind)) => Warning {
+    zone: zone.origin,
+    name,
+    kind,
+    target: none,
+    reason: :illegal_host_name,
+  })
+}
+
+// RFC 1123, section 2.1. A Name can't have any other byte that a host's mustn't, and a wildcard's *
+// is allowed.
+fn is_host_name(name: Name) -> Bool {
+  claim result == faults.is_host_name(name)
+
+  text = name.absolute
+  prove every at in 0..text.size - 1 {
+    appears_at(text, ".-", at) == (text[at] == '.' and text[at + 1] == '-')
+      and appears_at(text, "-.", at) == (text[at] == '-' and text[at + 1] == '.')
+  }
+
+  not (text.has('_')
+    or text.has('/')
+    or text.starts_with("-")
+    or text.contains(".-")
+    or text.contains("-."))
 }

@@ -80,6 +80,14 @@ test "one name may have a large set, and many types" {
   })
 }
 
+test "every host's name and every target may get a warning" {
+  expect_prompt_build(Plan {
+    zones: [zone("x")],
+    hosts: List.filled_by(size, n => Host { name: Name("h_{n}.x"), addresses: [nth_address(n)] }),
+    aliases: List.filled_by(size, n => alias("a{n}.x", "h_{n}")),
+  })
+}
+
 // What the nth entry of a kind refers to. Entries may all meet at one name, stay apart, or form a
 // chain.
 type Spot = common | own | own_reverse | next_reverse
