@@ -1,10 +1,11 @@
 import sim
-import system { FakeDisk }
+import system { FakeDisk, FakeEnv }
 import tasks
 import unix { Stderr }
 import zonefile { Alias, Host, Mailbox, Name, TextEntry, Zone }
 
 with Fs, Disk, FileInfo, FileControl = FakeDisk.new()
+with Env = FakeEnv { arguments: ["plan.json", "zones"], trusts_arguments: true }
 
 fn plan_saying(value: Str) -> Plan {
   origin = Name("example.com")
@@ -386,4 +387,38 @@ test "no zone's snapshot is overwritten with another's, whichever files hold the
   for owner, held in holders {
     expect json.decode<Snapshot>(io.read("zones/{owner.snapshot_name}")).origin == Name(held.origin)
   }
+}
+
+const plan_path: Path = "plan.json"
+
+fn publish_plan_file() {
+  io.save(
+    plan_path,
+    `{"zones": [{"origin": "example.com", "servers": ["ns.example.net"], "contact": "a@b.net"}]}`,
+  )
+  expect main() == 0
+}
+
+// Puts `contents` in a file, and expects the demo to name that file and change nothing. Returns the
+// reason that it gives.
+fn reason_for(path: Path, contents: [u8]) -> Text {
+  io.save(path, contents)
+  before = folder_contents()
+  expect main() == 1
+  expect folder_contents() == before
+  message = "{(Log.line.calls.last() else panic("nothing was said")).args.s}"
+  expect message.starts_with("error: \"{path}\": ")
+  message.trim_prefix("error: \"{path}\": ")
+}
+
+test "a plan or a snapshot that's cut short is named" {
+  publish_plan_file()
+  path = each(plan_path, snapshot_path)
+  expect reason_for(path, io.read(path)[..40]) == "must be JSON, but ends too soon"
+}
+
+test "a snapshot that has a bad serial or isn't UTF-8 is named" {
+  publish_plan_file()
+  expect reason_for(snapshot_path, empty_snapshot(-1)) == `"serial": must be 0 to 4294967295`
+  expect reason_for(snapshot_path, [0xff, 0xfe]) == "must be JSON in UTF-8"
 }
