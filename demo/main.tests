@@ -399,6 +399,10 @@ fn publish_plan_file() {
   expect main() == 0
 }
 
+fn last_logged() -> Text {
+  "{(Log.line.calls.last() else panic("nothing was said")).args.s}"
+}
+
 // Puts `contents` in a file, and expects the demo to name that file and change nothing. Returns the
 // reason that it gives.
 fn reason_for(path: Path, contents: [u8]) -> Text {
@@ -406,7 +410,7 @@ fn reason_for(path: Path, contents: [u8]) -> Text {
   before = folder_contents()
   expect main() == 1
   expect folder_contents() == before
-  message = "{(Log.line.calls.last() else panic("nothing was said")).args.s}"
+  message = last_logged()
   expect message.starts_with("error: \"{path}\": ")
   message.trim_prefix("error: \"{path}\": ")
 }
@@ -421,4 +425,31 @@ test "a snapshot that has a bad serial or isn't UTF-8 is named" {
   publish_plan_file()
   expect reason_for(snapshot_path, empty_snapshot(-1)) == `"serial": must be 0 to 4294967295`
   expect reason_for(snapshot_path, [0xff, 0xfe]) == "must be JSON in UTF-8"
+}
+
+type Damage = cut | bad_byte | stray_bracket
+
+test "any file that the demo reads is named, wherever it's damaged" {
+  publish_plan_file()
+  unplanned: Path = "zones/a.org.zone.json"
+  io.save(unplanned, empty_snapshot(1, "a.org"))
+  path = each(plan_path, snapshot_path, unplanned)
+  whole = io.read(path)
+  at = each(0..whole.size)
+  damaged = match each(Damage.all) {
+    :cut => copy whole[..at]
+    :bad_byte => concat([whole[..at], [0xff], whole[at + 1..]])
+    :stray_bracket => concat([whole[..at], "]", whole[at..], "]"])
+  }
+
+  expect not reason_for(path, damaged).is_blank()
+}
+
+test "a file that the disk won't give is named" {
+  publish_plan_file()
+  path = each(plan_path, snapshot_path, zone_path)
+  io.remove(path)
+  io.make_folders(path)
+  expect main() == 1
+  expect last_logged() == "error: \"{path}\": it's a folder"
 }
