@@ -131,7 +131,8 @@ demo/main.stet publishes a JSON plan to a folder, and keeps the snapshots there.
 then edit the plan, to see which serials move. It prints hidden records and warnings to standard
 error. It writes nothing if it would replace a zone file that has no snapshot, or if the snapshot file of
 one of the plan's zones holds another origin. The same goes if a zone's name has over 245 bytes (without
-its final dot), since its snapshot's file name would then have over 255.
+its final dot), since its snapshot's file name would then have over 255, or if it can't read the plan or
+a snapshot. It then names that file, and gives the reason.
 
     stet build demo/main.stet
     tmp/main demo/plan.json tmp/zones

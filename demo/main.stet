@@ -12,6 +12,13 @@ import ./soa
 // Most disks allow 255 bytes in a file's name, and a snapshot's adds ".zone.json" to its zone's.
 const max_zone_name_size = 245
 
+// A plan or a snapshot that can't be decoded. A json.Error doesn't say which file it's about.
+data DamagedFile { path: Path, cause: json.Error }
+
+DamagedFile is Shown {
+  fn text(self) -> LogLine { "{@path}: {@cause}" }
+}
+
 data LongZoneName { origin: Name }
 
 LongZoneName is Shown {
@@ -59,8 +66,18 @@ fn main() -> u8 {
   }
 
   today: SerialDate? = if args.get(2) is some(date) { SerialDate("{date}") } else { none }
-  publish(json.decode_strict<Plan>(io.read("{args[0]}")), "{args[1]}", today)
+  publish(read_plan("{args[0]}"), "{args[1]}", today)
   0
+}
+
+fn read_plan(path: Path) -> Plan {
+  source = io.read(path)
+  json.decode_strict<Plan>(source) catch cause { fail DamagedFile { path, cause } }
+}
+
+fn read_snapshot(path: Path) -> Snapshot {
+  source = io.read(path)
+  json.decode_saved<Snapshot>(source) catch cause { fail DamagedFile { path, cause } }
 }
 
 fn publish(plan: Plan, folder: Path, today: SerialDate? = none) {
@@ -99,7 +116,7 @@ fn check_name_sizes(plan: Plan) {
 fn read_snapshots(plan: Plan, folder: Path, existing_names: [Text]) -> List<Snapshot> {
   owners = Map.of(plan.zones, zone => ("{zone.origin.zone_file_name()}.json", zone.origin))
   existing_names.filter(name => name.ends_with(".zone.json")).map(file_name => {
-    snapshot = json.decode_saved<Snapshot>(io.read("{folder}/{file_name}"))
+    snapshot = read_snapshot("{folder}/{file_name}")
     if owners.get(file_name) is some(origin) and origin != snapshot.origin {
       fail WrongOrigin { file_name, origin, found: snapshot.origin }
     }
