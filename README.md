@@ -207,7 +207,9 @@ and so are choosing TTLs and deriving pointers.
   addresses, a delegation to the wrong servers, a bad range, and a name that a zone file can't hold.
 - The order and wording of warnings, and that there's one for each record or set.
 - That a caller has no other way to get a `ZoneFile`, and that the example above runs as shown.
-- Reading names and contacts from text, reading plans and snapshots from JSON, and the demo.
+- Reading names and contacts from text, and reading plans and snapshots from JSON.
+- All of the demo. That includes that it takes no serial back that it can read, whatever has been
+  restored or edited, and never overwrites one zone's snapshot with another's (demo/main.tests).
 - That time and memory grow in step with the plan (tests/growth.tests).
 
 Generated plans, which use every kind of entry, are compared with a plain model (tests/model.tests),

@@ -1,6 +1,6 @@
 #!/bin/sh
-# Runs the built demo on its own plan, on the largest record of each type that can fill one, and
-# with dates.
+# Runs the built demo on its own plan, on the largest record of each type that can fill one, with
+# dates, and on a folder that has been edited by hand.
 set -eu
 
 mkdir -p tmp
@@ -66,3 +66,33 @@ expect_refused 2 'usage: demo PLAN.json FOLDER [YYYY-MM-DD]' 2027-01-09 more
 printed=$("$folder/demo" "$folder/dated.json" "$folder/dated" 2027-01-09)
 [ "$printed" = 'example.com.zone: serial 2027010900, changed
 2.0.192.in-addr.arpa.zone: serial 2027010900, changed' ] || fail "with a date, it printed: $printed"
+
+zone="$folder/edited/example.com.zone"
+run() { "$folder/demo" "$folder/dated.json" "$folder/edited" "$@" > "$folder/log" 2>&1; }
+expect_said() { grep -qF "$1" "$folder/log" || fail "for $1, it said: $(cat "$folder/log")"; }
+
+# Expects the demo to fail with the words $1, and to change no file. The rest are its last arguments.
+expect_untouched() {
+  words=$1 before=$(cksum "$folder"/edited/*) code=0
+  shift
+  run "$@" || code=$?
+  [ "$code" = 1 ] || fail "for $words, it gave the exit code $code"
+  expect_said "$words"
+  [ "$(cksum "$folder"/edited/*)" = "$before" ] || fail "for $words, it changed a file"
+}
+
+edit_serial() { sed "s/ [0-9]* 7200 / $1 7200 /" "$zone" > "$folder/text"; mv "$folder/text" "$zone"; }
+
+run
+edit_serial 50
+expect_untouched "example.com.zone has the serial 50, and its snapshot's is 1,"
+edit_serial 4294967295
+run
+expect_said 'example.com.zone: serial 1, unchanged'
+
+echo '{"origin": "exmaple.com", "serial": 2026123107, "records": []}' > "$zone.json"
+expect_untouched 'example.com.zone.json has the origin exmaple.com., but is the snapshot file of example.com.'
+printf '{"origin": "example.com",' > "$zone.json"
+expect_untouched "\"$zone.json\": must be JSON, but ends too soon"
+rm "$zone.json"
+expect_untouched 'would start again at 2027010900' 2027-01-09
