@@ -129,10 +129,7 @@ run saved the snapshot and then failed to publish, the next run calls the zone u
 ## The demo
 demo/main.stet publishes a JSON plan to a folder, and keeps the snapshots there. Run it twice, and
 then edit the plan, to see which serials move. It prints hidden records and warnings to standard
-error. It writes nothing if it would replace a zone file that has no snapshot, or if the snapshot file of
-one of the plan's zones holds another origin. The same goes if a zone's name has over 245 bytes (without
-its final dot), since its snapshot's file name would then have over 255, or if it can't read the plan or
-a snapshot. It then names that file, and gives the reason.
+error.
 
     stet build demo/main.stet
     tmp/main demo/plan.json tmp/zones
@@ -140,6 +137,13 @@ a snapshot. It then names that file, and gives the reason.
 For dated serials, add the date as YYYY-MM-DD. If it's bad, the demo says so, writes nothing and fails.
 
     tmp/main demo/plan.json tmp/dated 2027-01-09
+
+It also fails, names the file or the zone, and writes nothing if:
+- It can't read the plan, a snapshot, or a zone file that it would replace.
+- It would replace a zone file that has no snapshot.
+- The snapshot file of one of the plan's zones holds another origin.
+- A zone's name has over 245 bytes (without its final dot), since its snapshot's file name would then
+  have over 255.
 
 **The demo doesn't take a zone file's serial back.** It writes nothing unless the snapshot's serial, and
 the one that it would publish, are each the file's or newer, as secondary servers see it. So it refuses
