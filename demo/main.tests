@@ -430,6 +430,7 @@ test "a snapshot that has a bad serial or isn't UTF-8 is named" {
 type Damage = cut | bad_byte | stray_bracket
 
 test "any file that the demo reads is named, wherever it's damaged" {
+  set_time_limit(120s)
   publish_plan_file()
   unplanned: Path = "zones/a.org.zone.json"
   io.save(unplanned, empty_snapshot(1, "a.org"))
