@@ -1,32 +1,30 @@
 # Notes
 
-## Open questions
-None.
-
 ## Rules that must always hold
 1. An alias never shares its name with another record, or with a second alias.
-2. No record that I describe is lost silently. It's in the closest zone that holds its name (or that's
-   above it, for a delegation or a DS record), or it's reported as hidden beneath a delegation, or the
-   plan is refused.
-3. A zone has the addresses that its delegations depend on, and nothing else beneath them. Only their
-   NS and DS records and those addresses are at their own names.
+2. No record that I describe is lost silently. It's published in its zone, or it's reported as hidden
+   beneath a delegation, or the plan is refused. Its zone is the closest that holds its name, unless
+   it's one of a delegation's own records (rule 10).
+3. A zone has the addresses that its delegations depend on. It has nothing else at or beneath a
+   delegation's name, apart from that delegation's own records.
 4. Every shortened name expands to the full name that I meant.
 5. A zone's serial number advances exactly when its published contents change. To advance is to become
    one that secondary servers see as newer (RFC 1982), whatever the date.
-6. A text value reads back as I gave it, however long it is and whatever it holds.
+6. A text value reads back from the file as I gave it, however long it is and whatever it holds. So
+   do the type and data of a CAA, SSHFP, TLSA or DS record, or of one that's given by number.
 7. A warning never changes a file or a serial, or stops a build.
 8. Each warning is true of the published files, and no fault listed under Warnings goes unreported.
 9. Programs that call `build`, their JSON plans and their saved snapshots keep working. Every plan
    that builds keeps its files and serials. But refusals, types of record and reasons for warnings may
    gain cases, and plans and warnings may gain fields that have defaults. A caller that lists every
    case or field has to allow for them.
-10. A DS record is only ever published beside its delegation's NS records, in the zone above, and
-    never in the child.
-11. A CAA, SSHFP, TLSA or DS record, or one that's given by number, reads back from the file with
-    exactly the type and data that I gave.
-12. The date affects nothing in a zone file but its serial.
-13. A serial that the demo can read in a zone file only stays or advances.
-14. The demo never overwrites one zone's snapshot with another's.
+10. A delegation's own records are its NS and DS records, and their zone is the closest that's strictly
+    above its name. A DS record is only ever published there, beside those NS records, and never in the
+    child. It's hidden if a delegation higher up covers it. If it can be neither published nor hidden,
+    as when no zone is above it, the plan is refused.
+11. The date affects nothing in a zone file but its serial.
+12. A serial that the demo can read in a zone file only stays or advances.
+13. The demo never overwrites one zone's snapshot with another's.
 
 ## Other rules
 - Names are ASCII, ignore case, and may leave off the final dot. A label has letters, digits, `-`, `_`
@@ -54,42 +52,32 @@ None.
 - If a reverse name is an alias, even a hidden one, its pointer goes where the chain of aliases ends
   (RFC 2317). The chain stops at a name whose hidden aliases disagree, and the pointer is reported as
   hidden there. A chain that goes round in a circle or ends outside the plan's zones gets no pointer.
-- A record at a delegation's own name is hidden, even an alias, unless it's a DS record. A hidden record
-  can't cause an alias conflict, and can advance a serial only through a pointer that's derived from
-  it, or as another zone's glue. Glue isn't reported as hidden for the zone that publishes it.
+- An alias at a delegation's own name is hidden, as other records there are. A hidden record can't cause
+  an alias conflict, and can advance a serial only through a pointer that's derived from it, or as
+  another zone's glue. Glue isn't reported as hidden for the zone that publishes it.
 - A delegation of one of the plan's own zones has to name the same servers as that zone.
-- A change of TTL, timers, contact or primary server advances a serial. The primary is the first of a
-  zone's servers unless it's given.
-- A snapshot of a zone that isn't in the plan is ignored, but two of any one zone are refused.
+- A zone's primary server is the first of its servers, unless it's given.
 
-### Serials and dates
-- With no date, a serial starts at 1, advances by 1, and goes from 4294967295 to 1.
-- With a date, a new zone gets YYYYMMDD00. So does a changed one, if secondary servers would see that
-  as newer than its last serial. Otherwise it advances as it would with no date, with no refusal or
-  warning. So 2027010999 is followed by 2027011000, and 2027013199 by 2027013200.
+### Serials
+- A change of TTL, timers, contact or primary server advances a serial.
+- A snapshot of a zone that isn't in the plan is ignored, but two of any one zone are refused.
+- A serial that's ahead of the date gets no refusal or warning, and needn't spell a real date. So
+  2027013199 is followed by 2027013200.
 - Serials wrap around, so YYYYMMDD00 is also newer than one that's over 2^31 above it, such as
   4294967295. It isn't newer than one that's exactly 2^31 above it.
-- A zone that hasn't changed keeps its serial, whatever its form and whatever the date.
-- A date is written exactly as YYYY-MM-DD, in code too, and is a real one from 2000-01-01 to
-  2099-12-31. Any other is refused as it's read, before there's a build. The caller chooses the time zone.
 
 ### CAA, SSHFP, TLSA, DS and other types
 - Each type number is a set of its own, for TTLs, reports and warnings. Spellings of one record are
   repeats.
 - A CAA tag is 1 to 15 ASCII letters or digits, ignores case, and is written in lower case. The value is
   quoted and escaped as a text is, but is always one string.
-- Hex may be in either case, with spaces anywhere, even within a byte. Tabs and line breaks count as
-  spaces. It's written in upper case with none.
+- Spaces in hex may even be within a byte, and tabs and line breaks count as spaces. It's written in
+  upper case with none.
 - An SSHFP fingerprint of type 1 or 2 needs 20 or 32 bytes. TLSA data of matching type 1 or 2 needs 32
   or 64. A DS digest of type 1, 2 or 4 needs 20, 32 or 48. Any other type needs at least one byte.
-- A type that's given by number is written as RFC 3597 says, and its data may be empty. Types 0, 39,
-  41, 46, 47, 50, 128 to 255 and 65535 are refused, and so is each that has a form of its own.
-- A record is refused if its data takes over 65,535 bytes in wire form.
-- A malformed record is refused even if it would be hidden. The message gives its type, its name and
-  its position in the plan's list, counting from 0.
-- A DS record goes in the closest of the plan's zones that's strictly above its name. It's published if
-  that zone publishes a delegation of just that name, and hidden if one higher up covers it. Otherwise,
-  or if no zone is above it, the plan is refused.
+- The data of a record that's given by number may be empty.
+- The limit of 65,535 bytes on a record's data counts all of its fields, in wire form.
+- A malformed record is refused even if it would be hidden.
 
 ### Warnings
 - There's one for each alias whose chain goes round in a circle, or ends at a name with no records.
@@ -110,10 +98,9 @@ None.
   it's outside the plan's zones or its closest zone delegates it, even if it has glue.
 
 ### The demo
-- When it refuses, it fails and changes no file of any zone.
 - It goes by the first serial that it can read in a zone file. One that's exactly 2^31 from the
   snapshot's is refused, since neither is newer.
-- A snapshot that's newer than its zone file is still refused if the next serial wouldn't be (rule 13).
+- A snapshot that's newer than its zone file is still refused if the next serial wouldn't be (rule 12).
   So a file at 3000000000 with a snapshot at 1 can go on to 2, but not to 2027010900.
 - It reads every file whose name ends in `.zone.json`. One that isn't named for a zone of the plan may
   have any origin, and counts as that origin's snapshot.
