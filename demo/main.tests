@@ -253,6 +253,37 @@ test "a zone file that's behind its snapshot catches up" {
   expect folder_contents() == second
 }
 
+fn web_plan() -> Plan {
+  Plan {
+    zones: [Zone { ..plan_saying("").zones[0], contact: Mailbox("dns@example.com") }],
+    hosts: [Host { name: Name("web.example.com"), addresses: [:v4(0xc000_020a)] }],
+  }
+}
+
+fn printed() -> List<Text> { Console.print.calls.map(call => call.args.t) }
+
+test "a snapshot counts under any name that ends in .zone.json, and that file is left alone" {
+  io.make_folders("zones")
+  io.save("zones/backup.zone.json", empty_snapshot(41))
+  publish(web_plan(), "zones")
+  expect printed() == ["example.com.zone: serial 42, changed"]
+  expect io.read_text("zones/backup.zone.json") == empty_snapshot(41)
+  expect clean_refusal(web_plan()) == "the zone example.com. has two previous snapshots"
+}
+
+test "the first serial in a zone file is the one that counts" {
+  ahead = "@ IN SOA ns dns 50 1 2 3 4\n"
+  behind = "@ IN SOA ns dns 7 1 2 3 4\n"
+  io.make_folders("zones")
+  io.save(snapshot_path, empty_snapshot(41))
+  io.save(zone_path, ahead + behind)
+  expect clean_refusal(web_plan()).contains("has the serial 50, and its snapshot's is 41,")
+
+  io.save(zone_path, behind + ahead)
+  publish(web_plan(), "zones")
+  expect printed() == ["example.com.zone: serial 42, changed"]
+}
+
 test "the snapshot is trusted if the SOA record runs over several lines" {
   io.make_folders("zones")
   io.save(
