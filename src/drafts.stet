@@ -1,15 +1,15 @@
 // Assigns each of a plan's records to its zone.
 
-import ./checked
 import ./delegations { needed_server }
 import ./entries {
-  Entry, address_entries, check_servers, delegation_entries, described_entries, is_entered,
+  Entry, address_entries, check_servers, delegation_entries, is_entered, plain_entries,
 }
 import ./names { Domains, Name }
 import ./plan { Host, Plan, Zone }
 import ./pointers { derived_pointers }
 import ./problems { Problem }
 import ./ranges { Ranges }
+import ./record_checks { checked_entries }
 import ./records { Data, Kind, Record, Seconds, Soa, is_listed }
 import ./refusals
 import ./rules
@@ -56,7 +56,9 @@ pub fn assign(plan: Plan) -> Map<Name, Draft> fails Problem {
     fail :no_parent_zone(name)
   }
 
-  if place(edit drafts, plan.zones, checked.ds_entries(plan)) is some(name) {
+  // DS records are placed apart from the other checked kinds, since they need a refusal of their
+  // own. One at a zone's origin may have no zone above it, though its name isn't outside them all.
+  if place(edit drafts, plan.zones, checked_entries(:ds, plan)) is some(name) {
     fail :ds_without_parent(name)
   }
 
@@ -140,6 +142,34 @@ spec fn is_start_of(zone: Zone, contents: [Record]) -> Bool {
   every record: Record {
     is_listed(record, contents) == rules.is_own(zone, record.name, record.data)
   }
+}
+
+// Returns all that the plan describes, apart from its zones, delegations and DS records.
+fn described_entries(plan: Plan) -> List<Entry> fails Problem {
+  claim if fails problem { refusals.is_fault(problem, plan) }
+  claim if succeeds {
+    every entry in result {
+      entry.data is not :ns(_) | :ds(_) and rules.describes(plan, entry.name, entry.data)
+    }
+  }
+
+  claim if succeeds {
+    every record: Record {
+      if record.data is not :ns(_) | :ds(_) and rules.describes(plan, record.name, record.data) {
+        is_entered(record.name, record.data, result)
+      }
+    }
+  }
+
+  claim if succeeds {
+    every kind: Kind { kind is :ds or refusals.are_well_formed(kind, plan) }
+  }
+
+  plain_entries(plan)
+    + checked_entries(:caa, plan)
+    + checked_entries(:sshfp, plan)
+    + checked_entries(:tlsa, plan)
+    + checked_entries(:other, plan)
 }
 
 // Adds each entry to its zone's draft, and returns the name of the first that has no zone.

@@ -1,6 +1,5 @@
 // Turns what a plan describes into records that have no zone yet.
 
-import ./checked
 import ./names { Domains, Name }
 import ./plan { Delegation, Host, MailServer, Plan, Service, Zone }
 import ./problems { Problem }
@@ -32,36 +31,8 @@ pub spec fn are_entries_of(kinds: [Kind], plan: Plan, entries: [Entry]) -> Bool 
     }
 }
 
-// Returns all that the plan describes, apart from its zones, delegations and DS records.
-pub fn described_entries(plan: Plan) -> List<Entry> fails Problem {
-  claim if fails problem { refusals.is_fault(problem, plan) }
-  claim if succeeds {
-    every entry in result {
-      entry.data is not :ns(_) | :ds(_) and rules.describes(plan, entry.name, entry.data)
-    }
-  }
-
-  claim if succeeds {
-    every record: Record {
-      if record.data is not :ns(_) | :ds(_) and rules.describes(plan, record.name, record.data) {
-        is_entered(record.name, record.data, result)
-      }
-    }
-  }
-
-  claim if succeeds {
-    every kind: Kind { kind is :ds or refusals.are_well_formed(kind, plan) }
-  }
-
-  plain_entries(plan)
-    + checked.caa_entries(plan)
-    + checked.sshfp_entries(plan)
-    + checked.tlsa_entries(plan)
-    + checked.other_entries(plan)
-}
-
 // Returns the entries whose fields have types that leave nothing to check.
-fn plain_entries(plan: Plan) -> List<Entry> fails Problem {
+pub fn plain_entries(plan: Plan) -> List<Entry> fails Problem {
   claim if fails problem { refusals.is_fault(problem, plan) }
   claim if succeeds {
     are_entries_of([:a, :aaaa, :cname, :mx, :srv, :txt, :ptr], plan, result)
