@@ -1,6 +1,7 @@
 // Decides which of a zone's records are hidden beneath a delegation, and adds the addresses that
 // its delegations depend on, which DNS calls glue.
 
+import ./boundaries { closest_enclosing, delegated_names }
 import ./names { Domains, Name }
 import ./problems { Problem }
 import ./records { Record, is_listed }
@@ -78,12 +79,12 @@ pub fn apply(origin: Name, contents: [Record], addresses: [Record]) -> Outcome f
     }
   }
 
-  cuts = Domains(contents.filter(record => delegates(record, origin)).map(record => record.name))
+  delegated = delegated_names(origin, contents)
   prove every record in contents {
-    (covering_cut(record, cuts) is not none) == is_covered(record, origin, contents)
+    is_beneath(record, delegated) == is_covered(record, origin, contents)
   }
 
-  visible = contents.filter(record => covering_cut(record, cuts) is none)
+  visible = contents.filter(record => not is_beneath(record, delegated))
   prove every server: Name {
     (server.is_within(origin) and rules.names_server(visible, server))
       == is_needed(server, origin, contents)
@@ -91,16 +92,16 @@ pub fn apply(origin: Name, contents: [Record], addresses: [Record]) -> Outcome f
 
   glue = find_glue(origin, visible, addresses)
   is_glue = Set.of(glue)
-  left_out =
-    contents.filter(record => covering_cut(record, cuts) is not none and not is_glue.has(record))
+  left_out = contents.filter(record => is_beneath(record, delegated) and not is_glue.has(record))
   published = records.tidy(visible + glue)
   prove every record in contents {
     if not is_covered(record, origin, contents) { is_listed(record, published) }
   }
 
-  prove every cut: Name {
-    if is_outermost(cut, cuts) {
-      cut != origin and any record in published { record.data is :ns(_) and record.name == cut }
+  prove every boundary: Name {
+    if is_outermost(boundary, delegated) {
+      boundary != origin
+        and any record in published { record.data is :ns(_) and record.name == boundary }
     }
   }
 
@@ -108,33 +109,33 @@ pub fn apply(origin: Name, contents: [Record], addresses: [Record]) -> Outcome f
   prove every record in reported {
     is_listed(record, contents)
       and is_covered(record, origin, contents)
-      and covering_cut(record, cuts) is not none
+      and is_beneath(record, delegated)
   }
 
-  Outcome { published, hidden: report_all(origin, reported, cuts) }
+  Outcome { published, hidden: report_all(origin, reported, delegated) }
 }
 
-fn report_all(origin: Name, left_out: [Record], cuts: Domains) -> List<Hidden> {
+fn report_all(origin: Name, left_out: [Record], delegated: Domains) -> List<Hidden> {
   claim every record in left_out { rules.is_reported(record, origin, result) }
   claim every report in result {
     report.zone == origin
       and left_out.has(report.record)
-      and if covering_cut(report.record, cuts) is not none {
-        is_outermost(report.delegation, cuts)
+      and if is_beneath(report.record, delegated) {
+        is_outermost(report.delegation, delegated)
           and rules.encloses(report.delegation, report.record.name, report.record.data)
       }
   }
 
   left_out.map(record => Hidden {
     zone: origin,
-    delegation: outermost_cut(record.name, cuts),
+    delegation: outermost_delegation(record.name, delegated),
     record,
   })
 }
 
-spec fn is_outermost(cut: Name, cuts: Domains) -> Bool {
-  cuts.has(cut) and every other: Name {
-    if cuts.has(other) and cut.is_within(other) { other == cut }
+spec fn is_outermost(boundary: Name, delegated: Domains) -> Bool {
+  delegated.has(boundary) and every other: Name {
+    if delegated.has(other) and boundary.is_within(other) { other == boundary }
   }
 }
 
@@ -191,27 +192,19 @@ pub spec fn is_needed(server: Name, origin: Name, contents: [Record]) -> Bool {
   }
 }
 
-pub fn delegates(record: Record, origin: Name) -> Bool {
-  record.data is :ns(_) and record.name != origin
-}
-
-fn covering_cut(record: Record, cuts: Domains) -> Name? {
-  if record.data.belongs_to_parent() {
-    cuts.closest_above(record.name)
-  } else {
-    cuts.closest(record.name)
-  }
+fn is_beneath(record: Record, delegated: Domains) -> Bool {
+  closest_enclosing(delegated, record.name, record.data) is not none
 }
 
 // A delegation beneath another is hidden too, so only the outermost one has any effect.
-fn outermost_cut(name: Name, cuts: Domains) -> Name {
-  claim name.is_within(result) and (result == name or cuts.has(result))
-  claim every cut: Name {
-    if cuts.has(cut) and result.is_within(cut) { cut == result }
+fn outermost_delegation(name: Name, delegated: Domains) -> Name {
+  claim name.is_within(result) and (result == name or delegated.has(result))
+  claim every boundary: Name {
+    if delegated.has(boundary) and result.is_within(boundary) { boundary == result }
   }
 
   var found = name
-  while cuts.closest_above(found) is some(above) {
+  while delegated.closest_above(found) is some(above) {
     decreases found.absolute.size
 
     found = above

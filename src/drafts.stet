@@ -1,5 +1,6 @@
 // Assigns each of a plan's records to its zone.
 
+import ./boundaries { closest_enclosing }
 import ./delegations { needed_server }
 import ./entries {
   Entry, address_entries, check_servers, delegation_entries, is_entered, plain_entries,
@@ -261,11 +262,7 @@ fn home_of(entry: Entry, origins: Domains, zones: ProofOnly<List<Zone>>) -> Name
   claim (result is not none) == rules.has_home(zones, entry.name, entry.data)
   claim (result is none) == rules.is_outside(zones, entry.name, entry.data)
 
-  if entry.data.belongs_to_parent() {
-    origins.closest_above(entry.name)
-  } else {
-    origins.closest(entry.name)
-  }
+  closest_enclosing(origins, entry.name, entry.data)
 }
 
 fn Draft.add(edit self, take entry: Entry) { @records.push(entry.to_record(@default_ttl)) }

@@ -27,8 +27,8 @@ pub spec fn answers_for(zone: Snapshot, name: Name, files: [ZoneFile]) -> Bool {
 }
 
 pub spec fn is_delegated(name: Name, zone: Snapshot) -> Bool {
-  any cut in zone.records {
-    cut.data is :ns(_) and cut.name != zone.origin and name.is_within(cut.name)
+  any ns in zone.records {
+    ns.data is :ns(_) and ns.name != zone.origin and name.is_within(ns.name)
   }
 }
 

@@ -103,9 +103,6 @@ pub fn Data.kind(self) -> Kind {
   }
 }
 
-// Whether a record that's at a zone's boundary belongs to the zone above it.
-internal fn Data.belongs_to_parent(self) -> Bool { self is :ns(_) | :ds(_) }
-
 // Returns the records in order and without repeats. Those that share a name and a type all get the
 // lowest of their TTLs, since DNS allows them only one (RFC 2181, section 5.2).
 pub fn tidy(records: [Record]) -> List<Record> {

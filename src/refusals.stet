@@ -192,8 +192,8 @@ pub spec fn lacks_delegation(name: Name, plan: Plan) -> Bool {
     (any ds: Record {
       ds.name == name and ds.data is :ds(_) and is_visible(ds, zone, plan)
     })
-      and every cut: Record {
-        if cut.name == name and cut.data is :ns(_) { not belongs_in(zone, plan, name, cut.data) }
+      and every ns: Record {
+        if ns.name == name and ns.data is :ns(_) { not belongs_in(zone, plan, name, ns.data) }
       }
   }
 }
@@ -216,11 +216,9 @@ pub spec fn has_rival(record: Record, plan: Plan) -> Bool {
 
 // Whether the record belongs in the zone, and isn't beneath one of the zone's delegations.
 pub spec fn is_visible(record: Record, zone: Zone, plan: Plan) -> Bool {
-  belongs_in(zone, plan, record.name, record.data) and every cut: Record {
-    if cut.data is :ns(_)
-        and cut.name != zone.origin
-        and belongs_in(zone, plan, cut.name, cut.data) {
-      not encloses(cut.name, record.name, record.data)
+  belongs_in(zone, plan, record.name, record.data) and every ns: Record {
+    if ns.data is :ns(_) and ns.name != zone.origin and belongs_in(zone, plan, ns.name, ns.data) {
+      not encloses(ns.name, record.name, record.data)
     }
   }
 }

@@ -1,9 +1,10 @@
 // Looks names up in a build's files, as a resolver would (RFC 1034, section 4.3.2, and RFC 4592).
 
-import ./delegations { delegates }
+import ./boundaries { delegated_names }
 import ./lookups { exists, finds, is_delegated, zone_gives }
 import ./names { Domains, Name }
 import ./records { Data, Record }
+import ./rules
 import ./serials { Snapshot }
 import ./zone_files { ZoneFile }
 
@@ -82,14 +83,13 @@ pub fn Resolver.holds(self, name: Name) -> Bool {
 
 // One zone's names, by their text. A name is `existing` if it has records or names beneath it.
 type Index {
-  cuts: Domains,
+  delegated: Domains,
   existing: Set<Str>,
   answers: Map<Str, Answer>,
   zone: ProofOnly<Snapshot>,
 }
   claim every name: Name {
-    @cuts.has(name)
-      == any cut in @zone.records { cut.name == name and delegates(cut, @zone.origin) }
+    @delegated.has(name) == rules.is_delegation_at(name, @zone.origin, @zone.records)
   }
   claim every name: Name { @existing.has(name.absolute) == exists(name, @zone) }
   claim are_answers(@answers, @zone.records)
@@ -107,7 +107,6 @@ fn Index.new(file: ZoneFile) -> Index {
   claim result.zone == file.snapshot
 
   zone = file.snapshot
-  cuts = zone.records.filter(record => delegates(record, zone.origin))
   var existing = Set<Str>(), answers = Map<Str, Answer>()
   for at, record in zone.records {
     invariant every name: Name {
@@ -123,7 +122,7 @@ fn Index.new(file: ZoneFile) -> Index {
   }
 
   Index {
-    cuts: Domains(cuts.map(record => record.name)),
+    delegated: delegated_names(zone.origin, zone.records),
     existing,
     answers,
     zone: proof_only(zone),
@@ -141,7 +140,7 @@ fn Index.look_up(self, name: Name) -> Answer {
   claim result is :unknown | :no_records
     or any data: Data { zone_gives(data, name, @zone) and shows(result, data) }
 
-  if @cuts.closest(name) is not none { return :unknown }
+  if @delegated.closest(name) is not none { return :unknown }
 
   source = @source_of(name)
   @answers.get(source) else :no_records

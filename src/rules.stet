@@ -163,13 +163,17 @@ pub spec fn names_server(contents: [Record], server: Name) -> Bool {
   any record in contents { record.data is :ns(target) and target == server }
 }
 
+pub spec fn is_delegation_at(name: Name, origin: Name, contents: [Record]) -> Bool {
+  name != origin and any ns in contents { ns.name == name and ns.data is :ns(_) }
+}
+
 // A delegation covers everything at or beneath its name, apart from its own NS and DS records.
 pub spec fn is_covered(record: Record, origin: Name, contents: [Record]) -> Bool {
-  any cut in contents {
-    cut.data is :ns(_)
-      and cut.name != origin
-      and record.name.is_within(cut.name)
-      and not (record.data is :ns(_) | :ds(_) and record.name == cut.name)
+  any ns in contents {
+    ns.data is :ns(_)
+      and ns.name != origin
+      and record.name.is_within(ns.name)
+      and not (record.data is :ns(_) | :ds(_) and record.name == ns.name)
   }
 }
 

@@ -1,11 +1,12 @@
 // A finished zone. Only this module can make one, so its claims hold for every file that's
 // returned.
 
+import ./boundaries { delegated_names }
 import ./dates { SerialDate }
-import ./delegations { delegates }
 import ./names { Name }
 import ./problems { Problem }
 import ./records { Record }
+import ./rules { is_delegation_at }
 import ./serials { Snapshot }
 import ./writer
 
@@ -98,14 +99,10 @@ pub spec fn has_lone_ds_at(name: Name, origin: Name, contents: [Record]) -> Bool
     and not is_delegation_at(name, origin, contents)
 }
 
-pub spec fn is_delegation_at(name: Name, origin: Name, contents: [Record]) -> Bool {
-  name != origin and any ns in contents { ns.name == name and ns.data is :ns(_) }
-}
-
 fn find_lone_ds(origin: Name, contents: [Record]) -> Name? {
   claim (result is none) == ds_records_are_delegated(origin, contents)
   claim if result is some(name) { has_lone_ds_at(name, origin, contents) }
 
-  cuts = Set.of(contents.filter(record => delegates(record, origin)).map(record => record.name))
-  contents.first_where(record => record.data is :ds(_) and not cuts.has(record.name))?.name
+  delegated = delegated_names(origin, contents)
+  contents.first_where(record => record.data is :ds(_) and not delegated.has(record.name))?.name
 }

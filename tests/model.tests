@@ -358,14 +358,15 @@ fn encloses(boundary: Name, wish: Wish) -> Bool {
 
 fn Expected.add_zone(edit self, zone: Zone, plan: Plan, wishes: [Wish]) {
   own = wishes.filter(wish => home_of(wish, plan) == zone.origin)
-  cuts = own.filter(wish => wish.data is :ns(_)).map(wish => wish.name)
+  delegated = own.filter(wish => wish.data is :ns(_)).map(wish => wish.name)
   soa = Soa {
     primary: zone.primary else zone.servers[0],
     contact: zone.contact,
     timers: zone.timers,
   }
 
-  var shown = own.filter(wish => not cuts.any(cut => encloses(cut, wish))) + own_servers(zone)
+  var shown =
+    own.filter(wish => not delegated.any(boundary => encloses(boundary, wish))) + own_servers(zone)
   shown.push(Wish { name: zone.origin, data: :soa(soa) })
 
   for ns in copy shown {
@@ -382,15 +383,15 @@ fn Expected.add_zone(edit self, zone: Zone, plan: Plan, wishes: [Wish]) {
       @problems.push(:alias_conflict(wish.name))
     }
 
-    if wish.data is :ds(_) and not cuts.has(wish.name) {
+    if wish.data is :ds(_) and not delegated.has(wish.name) {
       @problems.push(:ds_without_delegation(wish.name))
     }
   }
 
   @files.push((zone.origin.absolute, settle(shown, zone).map(line_of)))
   for record in settle(own.filter(wish => not shown.has(wish)), zone) {
-    above = cuts.filter(cut => is_at_or_below(record.name, cut))
-    delegation = above.min_by(cut => cut.absolute.size) else panic("nothing hides it")
+    above = delegated.filter(boundary => is_at_or_below(record.name, boundary))
+    delegation = above.min_by(boundary => boundary.absolute.size) else panic("nothing hides it")
     @hidden.push(Hidden { zone: zone.origin, delegation, record })
   }
 }
