@@ -13,7 +13,7 @@
 6. A text value reads back from the file as I gave it, however long it is and whatever it holds. So
    do the type and data of a CAA, SSHFP, TLSA or DS record, or of one that's given by number.
 7. A warning never changes a file or a serial, or stops a build.
-8. Each warning is true of the published files, and no fault listed under Warnings goes unreported.
+8. Each warning is true of the published files, and none that's listed under Warnings is missing.
 9. Programs that call `build`, their JSON plans and their saved snapshots keep working. Every plan
    that builds keeps its files and serials. But refusals, types of record and reasons for warnings may
    gain cases, and plans and warnings may gain fields that have defaults. A caller that lists every

@@ -188,9 +188,9 @@ and so are choosing TTLs and deriving pointers.
   gets 1. Any other change adds 1, or goes from 4294967295 to 1. The date never affects a zone's records.
 - A `SerialDate` is accepted just when Stet's `time` reads it as a date from 2000 to 2099.
 - **Warnings are true, and none is missing.** Given all of a build's files, `find_warnings` gives a
-  warning just when a published record has one of the faults that NOTES.md lists (src/faults.stet). It
-  looks targets up as a resolver would (src/lookups.stet). How many bytes each name and record takes is
-  only tested.
+  warning just when a published record has one of the reasons that NOTES.md lists
+  (src/warning_rules.stet). It looks targets up as a resolver would (src/lookups.stet). How many bytes
+  each name and record takes is only tested.
 - Shortening a name for a zone gives text that expands back to that name.
 - A text value is divided into strings of at most 255 bytes that join up to the same value.
 - `build` and `find_warnings` never run forever.

@@ -9,7 +9,6 @@ must only panic explicitly
 import ./src/dates
 import ./src/delegations
 import ./src/drafts
-import ./src/faults
 import ./src/lookups
 import ./src/mailboxes
 import ./src/names
@@ -19,6 +18,7 @@ import ./src/records
 import ./src/refusals
 import ./src/rules
 import ./src/serials
+import ./src/warning_rules
 import ./src/warnings
 import ./src/zone_files
 
@@ -171,10 +171,10 @@ pub fn build(
 
     origin = zone.origin
     draft = assigned[origin]
-    proof missing_glue_is_a_fault(plan, zone, draft)
+    proof missing_glue_is_a_problem(plan, zone, draft)
     outcome = delegations.apply(origin, draft.records, draft.server_addresses)
-    proof conflict_is_a_fault(plan, zone, draft, outcome.published)
-    proof lone_ds_is_a_fault(plan, zone, draft.records, outcome.published)
+    proof conflict_is_a_problem(plan, zone, draft, outcome.published)
+    proof lone_ds_is_a_problem(plan, zone, draft.records, outcome.published)
     prove rules.has_all_glue(origin, plan, outcome.published)
     proof soa_is_published(plan, zone, draft.records, outcome.published)
     files.push(zone_files.finish(origin, outcome.published, last_published.get(origin), today))
@@ -184,12 +184,12 @@ pub fn build(
   (files, hidden)
 }
 
-// Returns a warning for each fault in the published records, such as an alias that leads nowhere.
+// Returns a warning for each published record that can't work, such as an alias that leads nowhere.
 // Pass all of one build's files, since a target is judged by the zones that are among them.
 pub fn find_warnings(files: [ZoneFile]) -> List<Warning> {
   // Each warning is true of the files, and each true one is given.
   claim if lookups.are_distinct(files) {
-    every warning: Warning { result.has(warning) == faults.is_true(warning, files) }
+    every warning: Warning { result.has(warning) == warning_rules.is_true(warning, files) }
   }
 
   claim terminates

@@ -1,8 +1,8 @@
-// Shows that what stops a zone's draft from being published is a fault of the plan.
+// Shows that what stops a zone's draft from being published is a problem that the plan really has.
 
 part of zonefile
 
-proof fn missing_glue_is_a_fault(plan: Plan, zone: Zone, draft: drafts.Draft) {
+proof fn missing_glue_is_a_problem(plan: Plan, zone: Zone, draft: drafts.Draft) {
   require plan.zones.has(zone),
     drafts.is_draft_of(zone, plan, draft.records),
     drafts.has_server_addresses(draft, zone.origin, plan)
@@ -26,7 +26,7 @@ proof fn missing_glue_is_a_fault(plan: Plan, zone: Zone, draft: drafts.Draft) {
   }
 }
 
-proof fn conflict_is_a_fault(plan: Plan, zone: Zone, draft: drafts.Draft, published: [Record]) {
+proof fn conflict_is_a_problem(plan: Plan, zone: Zone, draft: drafts.Draft, published: [Record]) {
   require plan.zones.has(zone), drafts.is_draft_of(zone, plan, draft.records)
   require records.has_one_ttl_each(published), rules.has_nothing_else(zone, plan, published)
   require every record in published {
@@ -51,7 +51,7 @@ proof fn conflict_is_a_fault(plan: Plan, zone: Zone, draft: drafts.Draft, publis
   }
 }
 
-proof fn lone_ds_is_a_fault(plan: Plan, zone: Zone, contents: [Record], published: [Record]) {
+proof fn lone_ds_is_a_problem(plan: Plan, zone: Zone, contents: [Record], published: [Record]) {
   require plan.zones.has(zone), drafts.is_draft_of(zone, plan, contents)
   require every record in published {
     record.data is :address(_)

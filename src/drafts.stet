@@ -27,7 +27,7 @@ pub data Draft {
 pub fn assign(plan: Plan) -> Map<Name, Draft> fails Problem {
   spec planned = plan.zones.map(zone => zone.origin)
 
-  claim if fails problem { refusals.is_fault(problem, plan) }
+  claim if fails problem { refusals.is_problem_of(problem, plan) }
   claim if succeeds { result.keys() == planned }
   claim if succeeds {
     every zone in plan.zones { is_draft_of(zone, plan, result[zone.origin].records) }
@@ -100,7 +100,7 @@ pub spec fn has_server_addresses(draft: Draft, origin: Name, plan: Plan) -> Bool
 fn start_drafts(plan: Plan) -> Map<Name, Draft> fails Problem {
   spec planned = plan.zones.map(zone => zone.origin)
 
-  claim if fails problem { refusals.is_fault(problem, plan) }
+  claim if fails problem { refusals.is_problem_of(problem, plan) }
   claim if succeeds { result.keys() == planned }
   claim if succeeds {
     every zone in plan.zones {
@@ -147,7 +147,7 @@ spec fn is_start_of(zone: Zone, contents: [Record]) -> Bool {
 
 // Returns all that the plan describes, apart from its zones, delegations and DS records.
 fn described_entries(plan: Plan) -> List<Entry> fails Problem {
-  claim if fails problem { refusals.is_fault(problem, plan) }
+  claim if fails problem { refusals.is_problem_of(problem, plan) }
   claim if succeeds {
     every entry in result {
       entry.data is not :ns(_) | :ds(_) and rules.describes(plan, entry.name, entry.data)

@@ -33,7 +33,7 @@ pub spec fn are_entries_of(kinds: [Kind], plan: Plan, entries: [Entry]) -> Bool 
 
 // Returns the entries whose fields have types that leave nothing to check.
 pub fn plain_entries(plan: Plan) -> List<Entry> fails Problem {
-  claim if fails problem { refusals.is_fault(problem, plan) }
+  claim if fails problem { refusals.is_problem_of(problem, plan) }
   claim if succeeds {
     are_entries_of([:a, :aaaa, :cname, :mx, :srv, :txt, :ptr], plan, result)
   }
@@ -80,7 +80,7 @@ fn service_entry(service: Service) -> Entry {
 
 // Returns the NS records of the plan's delegations, and of its zones that are beneath another.
 pub fn delegation_entries(plan: Plan) -> List<Entry> fails Problem {
-  claim if fails problem { refusals.is_fault(problem, plan) }
+  claim if fails problem { refusals.is_problem_of(problem, plan) }
   claim if succeeds {
     every record: Record {
       if record.data is :ns(_) and is_delegation(plan, record.name, record.data) {
@@ -129,7 +129,7 @@ pub fn check_servers(name: Name, servers: [Name]) fails Problem {
 
 // Returns a delegation for each zone that's beneath another, unless the plan already has one.
 fn derived_delegations(plan: Plan) -> List<Delegation> fails Problem {
-  claim if fails problem { refusals.is_fault(problem, plan) }
+  claim if fails problem { refusals.is_problem_of(problem, plan) }
   claim if succeeds {
     every it in result {
       any zone in plan.zones {

@@ -14,7 +14,7 @@ data Span { origin: Name, first: u32, last: u32 }
 pub type Ranges { origins: Domains, by_block: Map<u32, List<Span>> }
 
 pub fn Ranges.new(zones: [Zone]) -> Ranges fails Problem {
-  claim if fails problem { refusals.is_range_fault(problem, zones) }
+  claim if fails problem { refusals.is_range_problem(problem, zones) }
 
   var by_block = Map<u32, List<Span>>()
   for at, zone in zones {

@@ -14,7 +14,7 @@ pub type CheckedKind = Kind where it is :caa | :sshfp | :tlsa | :ds | :other
 
 // Returns an entry for each of the plan's records of this kind.
 pub fn checked_entries(kind: CheckedKind, plan: Plan) -> List<Entry> fails Problem {
-  claim if fails problem { refusals.is_fault(problem, plan) }
+  claim if fails problem { refusals.is_problem_of(problem, plan) }
   claim if succeeds {
     are_entries_of([kind], plan, result) and refusals.are_well_formed(kind, plan)
   }

@@ -11,11 +11,11 @@ import ./serials { Snapshot }
 pub spec fn is_justified(problem: Problem, plan: Plan, previous: [Snapshot]) -> Bool {
   match problem {
     :duplicate_snapshot(name) => previous.count(snapshot => snapshot.origin == name) > 1
-    else => is_fault(problem, plan)
+    else => is_problem_of(problem, plan)
   }
 }
 
-pub spec fn is_fault(problem: Problem, plan: Plan) -> Bool {
+pub spec fn is_problem_of(problem: Problem, plan: Plan) -> Bool {
   match problem {
     :duplicate_snapshot(_) => false
     :duplicate_zone(name) => plan.zones.count(zone => zone.origin == name) > 1
@@ -39,8 +39,8 @@ pub spec fn is_fault(problem: Problem, plan: Plan) -> Bool {
       | :backward_range(_)
       | :range_too_wide(_)
       | :range_name_too_long(_)
-      | :overlapping_ranges(_, _) => is_range_fault(problem, plan.zones)
-    :bad_record(bad) => is_record_fault(bad, plan)
+      | :overlapping_ranges(_, _) => is_range_problem(problem, plan.zones)
+    :bad_record(bad) => is_bad_record(bad, plan)
     :ds_without_parent(name) => (any it in plan.ds_records { it.name == name })
       and every zone in plan.zones { zone.origin == name or not name.is_within(zone.origin) }
     :ds_without_delegation(name) => lacks_delegation(name, plan)
@@ -49,12 +49,10 @@ pub spec fn is_fault(problem: Problem, plan: Plan) -> Bool {
 
 // Whether none of the plan's records of this kind has a defect.
 pub spec fn are_well_formed(kind: Kind, plan: Plan) -> Bool {
-  every bad: BadRecord {
-    bad.record_type.kind != kind or not is_record_fault(bad, plan)
-  }
+  every bad: BadRecord { bad.record_type.kind != kind or not is_bad_record(bad, plan) }
 }
 
-pub spec fn is_record_fault(bad: BadRecord, plan: Plan) -> Bool {
+pub spec fn is_bad_record(bad: BadRecord, plan: Plan) -> Bool {
   BadRecord { name, record_type, index, defect } = bad
   match (record_type.kind, record_type.number) {
     (:caa, none) =>
@@ -134,7 +132,7 @@ pub spec fn is_digest_defect(defect: Defect, text: Text, size: Int?, header_size
   }
 }
 
-pub spec fn is_range_fault(problem: Problem, zones: [Zone]) -> Bool {
+pub spec fn is_range_problem(problem: Problem, zones: [Zone]) -> Bool {
   if problem is :overlapping_ranges(name, other) {
     any i, a in zones {
       any j, b in zones {

@@ -3,12 +3,12 @@
 part proofs/judging
 
 import ./chains { chain_ends, destination }
-import ./faults
 import ./lookups { are_distinct, finds }
 import ./names { Name }
 import ./records { Data, Kind, Record, RecordType }
 import ./resolver { Answer, Resolver }
 import ./serials { Snapshot }
+import ./warning_rules
 import ./wire
 import ./zone_files { ZoneFile }
 
@@ -46,7 +46,7 @@ pub Warning is Shown {
 
 pub fn find(files: [ZoneFile]) -> List<Warning> {
   claim if are_distinct(files) {
-    every warning: Warning { result.has(warning) == faults.is_true(warning, files) }
+    every warning: Warning { result.has(warning) == warning_rules.is_true(warning, files) }
   }
 
   judge = Judge(files)
@@ -95,15 +95,20 @@ fn Judge.target_warnings(self, zone: Snapshot) -> List<Warning> {
   spec files = @resolver.files
   claim if are_distinct(files) and any file in files { file.snapshot == zone } {
     every warning: Warning {
-      result.has(warning) == faults.is_about_target(warning, zone, files)
+      result.has(warning) == warning_rules.is_about_target(warning, zone, files)
     }
   }
 
   zone.records.filter_map(record => {
     target = try judged_target(record.data)
     kind = record.data.kind()
-    fault = if kind == :cname { @alias_fault(record.name, target) } else { @server_fault(target) }
-    Warning { zone: zone.origin, name: record.name, kind, target, reason: try fault }
+    reason = if kind == :cname {
+      @alias_reason(record.name, target)
+    } else {
+      @server_reason(target)
+    }
+
+    Warning { zone: zone.origin, name: record.name, kind, target, reason: try reason }
   })
 }
 
@@ -124,11 +129,11 @@ fn judged_target(data: Data) -> Name? {
   }
 }
 
-fn Judge.alias_fault(self, name: Name, target: Name) -> Reason? {
+fn Judge.alias_reason(self, name: Name, target: Name) -> Reason? {
   spec files = @resolver.files
   claim if are_distinct(files) and is_target(target, files) {
     every reason: Reason {
-      (result == reason) == faults.is_alias_fault(reason, name, target, files)
+      (result == reason) == warning_rules.is_reason_for_alias(reason, name, target, files)
     }
   }
 
@@ -141,10 +146,10 @@ fn Judge.alias_fault(self, name: Name, target: Name) -> Reason? {
   if not is_reverse and @resolver.look_up(end) is :no_records { :dead_end } else { none }
 }
 
-fn Judge.server_fault(self, target: Name) -> Reason? {
+fn Judge.server_reason(self, target: Name) -> Reason? {
   claim if are_distinct(@resolver.files) {
     every reason: Reason {
-      (result == reason) == faults.is_server_fault(reason, target, @resolver.files)
+      (result == reason) == warning_rules.is_reason_for_server(reason, target, @resolver.files)
     }
   }
 
@@ -157,14 +162,14 @@ fn Judge.server_fault(self, target: Name) -> Reason? {
 }
 
 fn Judge.is_not_full_name(self, target: Name) -> Bool {
-  claim result == faults.is_not_full_name(target, @resolver.files)
+  claim result == warning_rules.is_not_full_name(target, @resolver.files)
 
   is_short_or_numeric(target) and not @resolver.holds(target)
 }
 
 // No top-level domain has only digits, so such a name was most likely meant as an address.
 fn is_short_or_numeric(name: Name) -> Bool {
-  claim result == faults.is_short_or_numeric(name)
+  claim result == warning_rules.is_short_or_numeric(name)
 
   if name.is_root() { return false }
   labels = name.absolute.bytes[..name.absolute.size - 1]
@@ -173,7 +178,9 @@ fn is_short_or_numeric(name: Name) -> Bool {
 }
 
 fn size_warnings(zone: Snapshot) -> List<Warning> {
-  claim every warning: Warning { result.has(warning) == faults.is_about_size(warning, zone) }
+  claim every warning: Warning {
+    result.has(warning) == warning_rules.is_about_size(warning, zone)
+  }
 
   wire.oversized_sets(zone.records).map(((name, record_type)) => Warning {
     zone: zone.origin,
@@ -187,7 +194,7 @@ fn size_warnings(zone: Snapshot) -> List<Warning> {
 
 fn host_name_warnings(zone: Snapshot) -> List<Warning> {
   claim every warning: Warning {
-    result.has(warning) == faults.is_about_host_name(warning, zone)
+    result.has(warning) == warning_rules.is_about_host_name(warning, zone)
   }
 
   illegal =
@@ -204,7 +211,7 @@ fn host_name_warnings(zone: Snapshot) -> List<Warning> {
 // RFC 1123, section 2.1. A Name can't have any other byte that a host's mustn't, and a wildcard's *
 // is allowed.
 fn is_host_name(name: Name) -> Bool {
-  claim result == faults.is_host_name(name)
+  claim result == warning_rules.is_host_name(name)
 
   text = name.absolute
   prove every at in 0..text.size - 1 {

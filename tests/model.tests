@@ -20,7 +20,7 @@ data Wish { name: Name, data: Data, ttl: Seconds? = none }
 
 pub fn model(plan: Plan) -> Expected {
   wishes = described(plan) + derived_delegations(plan) + derived_pointers(plan)
-  var expected = Expected { problems: faults(plan) }
+  var expected = Expected { problems: early_problems(plan) }
   for zone in plan.zones {
     if not zone.servers.is_empty() { expected.add_zone(zone, plan, wishes) }
   }
@@ -244,11 +244,11 @@ fn reverse_name(at: Addr, plan: Plan) -> Name {
 fn held(zone: Zone) -> List<Addr> {
   range = zone.range else return []
   (:v4(first), :v4(last)) = (range.first, range.last) else return []
-  if range_faults(zone).size > 0 { return [] }
+  if range_problems(zone).size > 0 { return [] }
   List.filled_by(last - first + 1, n => Addr.v4(first + u32(n)))
 }
 
-fn range_faults(zone: Zone) -> List<Problem> {
+fn range_problems(zone: Zone) -> List<Problem> {
   range = zone.range else return []
   first = range.first.bytes()
   last = range.last.bytes()
@@ -280,7 +280,7 @@ fn end_of_chain(chain: [Name], plan: Plan) -> Name? {
 fn is_wildcard(name: Name) -> Bool { labels(name).last() == "*" }
 
 // The problems that show before any record is in its zone.
-fn faults(plan: Plan) -> List<Problem> {
+fn early_problems(plan: Plan) -> List<Problem> {
   var found = List<Problem>()
   for zone in plan.zones {
     origin = zone.origin
@@ -292,7 +292,7 @@ fn faults(plan: Plan) -> List<Problem> {
   }
 
   for at, zone in plan.zones {
-    found += range_faults(zone)
+    found += range_problems(zone)
     for earlier in plan.zones[..at] {
       if Set.of(held(zone)).has_any(Set.of(held(earlier))) {
         found.push(:overlapping_ranges(zone.origin, earlier.origin))

@@ -58,7 +58,7 @@ test "a zone that holds the usual reverse names keeps their pointers" {
 }
 
 test "a malformed range is refused" {
-  (first, last, fault) = each(
+  (first, last, complaint) = each(
     ("192.0.2.63", "192.0.2.0", "runs backward"),
     ("192.0.2.200", "192.0.3.10", "has ends that differ before the last number"),
     ("192.0.2.0", "193.0.2.63", "has ends that differ before the last number"),
@@ -66,7 +66,7 @@ test "a malformed range is refused" {
     ("192.0.2.0", "::ffff:192.0.2.63", "isn't IPv4"),
   )
   expect refusal(plan_with(ranged_zone(classless, first, last)))
-    == "the range of the zone {classless}. {fault}"
+    == "the range of the zone {classless}. {complaint}"
 }
 
 test "ranges may touch, but not overlap" {

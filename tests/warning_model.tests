@@ -21,12 +21,12 @@ fn target_warnings(zone: Loaded, zones: [Loaded]) -> List<Warning> {
     target = line.value.words().list().last() else continue
     reason = match line.kind {
       "CNAME" | "NS" | "MX" | "SRV" if needs_full_name(target, zones) => :target_not_full_name
-      "CNAME" => chain_fault(line.name, [target], zones)
-      "NS" | "MX" | "SRV" => server_fault(target, zones)
+      "CNAME" => chain_reason(line.name, [target], zones)
+      "NS" | "MX" | "SRV" => server_reason(target, zones)
       else => none
     }
 
-    if reason is some(fault) { found.push(line.warning(zone, Name(target), fault)) }
+    if reason is some(given) { found.push(line.warning(zone, Name(target), given)) }
   }
 
   found
@@ -56,14 +56,14 @@ fn needs_full_name(target: Str, zones: [Loaded]) -> Bool {
     and not zones.any(zone => zone.origin == "." or ancestry(target).has(zone.origin))
 }
 
-fn chain_fault(alias: Str, chain: [Text], zones: [Loaded]) -> Reason? {
+fn chain_reason(alias: Str, chain: [Text], zones: [Loaded]) -> Reason? {
   lines = try resolve(try chain.last(), zones)
   if lines.is_empty() and not ancestry(alias).has("arpa.") { return :dead_end }
   next = try lines.first_where(line => line.kind == "CNAME")?.value
-  if chain.has(next) { :circle } else { chain_fault(alias, chain + [next], zones) }
+  if chain.has(next) { :circle } else { chain_reason(alias, chain + [next], zones) }
 }
 
-fn server_fault(server: Str, zones: [Loaded]) -> Reason? {
+fn server_reason(server: Str, zones: [Loaded]) -> Reason? {
   kinds = (try resolve(server, zones)).map(line => line.kind)
   if kinds.has("CNAME") { return :target_is_alias }
   if kinds.has("A") or kinds.has("AAAA") { none } else { :target_without_address }

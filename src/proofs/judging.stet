@@ -38,12 +38,12 @@ proof fn ends_agree(judge: Judge, name: Name) {
   require are_distinct(files), is_target(name, files)
 
   claim every end: Name {
-    faults.ends_at(name, end, files) == (destination(name, judge.next, judge.ends) == end)
+    warning_rules.ends_at(name, end, files) == (destination(name, judge.next, judge.ends) == end)
   }
 
   prove every end: Name {
     every steps: chains.Steps {
-      faults.ends_within(steps.count, name, end, files)
+      warning_rules.ends_within(steps.count, name, end, files)
           == chains.leads_within(steps.count, name, end, judge.next)
         and if chains.leads_within(steps.count, name, end, judge.next) {
           destination(name, judge.next, judge.ends) == end
@@ -61,7 +61,7 @@ proof fn steps_agree(judge: Judge, steps: Int, name: Name, end: Name) {
 
   require are_distinct(files), is_target(name, files)
 
-  claim faults.ends_within(steps, name, end, files)
+  claim warning_rules.ends_within(steps, name, end, files)
     == chains.leads_within(steps, name, end, judge.next)
   claim if chains.leads_within(steps, name, end, judge.next) {
     destination(name, judge.next, judge.ends) == end

@@ -52,16 +52,16 @@ pub spec fn is_about_target(warning: Warning, zone: Snapshot, files: [ZoneFile])
       and record.data.record_type() == warning.record_type()
       and match record.data {
         :cname(name) =>
-          name == target and is_alias_fault(warning.reason, record.name, target, files)
-        :ns(name) => name == target and is_server_fault(warning.reason, target, files)
-        :mx(mx) => mx.server == target and is_server_fault(warning.reason, target, files)
-        :srv(srv) => srv.target == target and is_server_fault(warning.reason, target, files)
+          name == target and is_reason_for_alias(warning.reason, record.name, target, files)
+        :ns(name) => name == target and is_reason_for_server(warning.reason, target, files)
+        :mx(mx) => mx.server == target and is_reason_for_server(warning.reason, target, files)
+        :srv(srv) => srv.target == target and is_reason_for_server(warning.reason, target, files)
         else => false
       }
   }
 }
 
-pub spec fn is_server_fault(reason: Reason, target: Name, files: [ZoneFile]) -> Bool {
+pub spec fn is_reason_for_server(reason: Reason, target: Name, files: [ZoneFile]) -> Bool {
   match reason {
     :target_is_alias => is_alias(target, files)
     :target_without_address => is_judged(target, files) and every data: Data {
@@ -72,7 +72,12 @@ pub spec fn is_server_fault(reason: Reason, target: Name, files: [ZoneFile]) -> 
   }
 }
 
-pub spec fn is_alias_fault(reason: Reason, name: Name, target: Name, files: [ZoneFile]) -> Bool {
+pub spec fn is_reason_for_alias(
+  reason: Reason,
+  name: Name,
+  target: Name,
+  files: [ZoneFile],
+) -> Bool {
   match reason {
     // There are only so many aliases, so a chain that has no end goes round in a circle.
     :circle => every end: Name { not ends_at(target, end, files) }
