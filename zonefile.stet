@@ -18,6 +18,7 @@ import ./src/records
 import ./src/refusals
 import ./src/rules
 import ./src/serials
+import ./src/warning_checks
 import ./src/warning_rules
 import ./src/warnings
 import ./src/zone_files
@@ -194,7 +195,7 @@ pub fn find_warnings(files: [ZoneFile]) -> List<Warning> {
 
   claim terminates
 
-  warnings.find(files)
+  warning_checks.find(files)
 }
 
 // Whether the file's serial and `is_changed` are right for what was last published for its zone.

@@ -1,6 +1,6 @@
 // Shows that a Judge's chains of aliases end where a resolver's would.
 
-part of warnings
+part of judges
 
 spec fn are_ends(ends: Map<Name, Name>, next: Map<Name, Name>) -> Bool {
   (every name, end in ends { chains.leads_to(name, end, next) }) and every name, target in next {
