@@ -5,7 +5,7 @@ part proofs/judging
 import ./chains { chain_ends, destination }
 import ./lookups { are_distinct, finds }
 import ./names { Name }
-import ./records { Data, Record }
+import ./records { Data, Kind, Record }
 import ./resolver { Resolver }
 import ./serials { Snapshot }
 import ./spellings { is_short_or_numeric }
@@ -65,13 +65,8 @@ pub fn Judge.target_warnings(self, zone: Snapshot) -> List<Warning> {
   zone.records.filter_map(record => {
     target = try judged_target(record.data)
     kind = record.data.kind()
-    reason = if kind == :cname {
-      @alias_reason(record.name, target)
-    } else {
-      @server_reason(target)
-    }
-
-    Warning { zone: zone.origin, name: record.name, kind, target, reason: try reason }
+    reason = try @reason_for(record.name, kind, target)
+    Warning { zone: zone.origin, name: record.name, kind, target, reason }
   })
 }
 
@@ -92,16 +87,32 @@ fn judged_target(data: Data) -> Name? {
   }
 }
 
-fn Judge.alias_reason(self, name: Name, target: Name) -> Reason? {
+fn Judge.reason_for(self, name: Name, kind: Kind, target: Name) -> Reason? {
   spec files = @resolver.files
-  claim if are_distinct(files) and is_target(target, files) {
+  claim if are_distinct(files) and kind == :cname and is_target(target, files) {
     every reason: Reason {
       (result == reason) == warning_rules.is_reason_for_alias(reason, name, target, files)
     }
   }
 
+  claim if are_distinct(files) and kind != :cname {
+    every reason: Reason {
+      (result == reason) == warning_rules.is_reason_for_server(reason, target, files)
+    }
+  }
+
   proof if are_distinct(files) and is_target(target, files) { ends_agree(self, target) }
   if @is_not_full_name(target) { return :target_not_full_name }
+  if kind == :cname { @alias_reason(name, target) } else { @server_reason(target) }
+}
+
+fn Judge.is_not_full_name(self, target: Name) -> Bool {
+  claim result == warning_rules.is_not_full_name(target, @resolver.files)
+
+  is_short_or_numeric(target) and not @resolver.holds(target)
+}
+
+fn Judge.alias_reason(self, name: Name, target: Name) -> Reason? {
   end = destination(target, @next, @ends) else return :circle
 
   // A classless delegation has an alias for every address, whether or not it's in use.
@@ -110,22 +121,9 @@ fn Judge.alias_reason(self, name: Name, target: Name) -> Reason? {
 }
 
 fn Judge.server_reason(self, target: Name) -> Reason? {
-  claim if are_distinct(@resolver.files) {
-    every reason: Reason {
-      (result == reason) == warning_rules.is_reason_for_server(reason, target, @resolver.files)
-    }
-  }
-
-  if @is_not_full_name(target) { return :target_not_full_name }
   match @resolver.look_up(target) {
     :alias(_) => :target_is_alias
     :other_records | :no_records => :target_without_address
     :address | :unknown => none
   }
-}
-
-fn Judge.is_not_full_name(self, target: Name) -> Bool {
-  claim result == warning_rules.is_not_full_name(target, @resolver.files)
-
-  is_short_or_numeric(target) and not @resolver.holds(target)
 }
