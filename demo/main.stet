@@ -7,10 +7,8 @@ import io
 import json
 import system
 import zonefile { Name, Plan, SerialDate, Snapshot, ZoneFile }
+import ./snapshot_files { max_zone_name_size }
 import ./soa
-
-// Most disks allow 255 bytes in a file's name, and a snapshot's adds ".zone.json" to its zone's.
-const max_zone_name_size = 245
 
 // A plan or a snapshot that can't be decoded. A json.Error doesn't say which file it's about.
 data DamagedFile { path: Path, cause: json.Error }
@@ -28,12 +26,13 @@ LongZoneName is Shown {
 }
 
 // A zone file that the demo didn't write, or whose snapshot has been lost.
-data NoSnapshot { file_name: Text, first_serial: u32 }
+data NoSnapshot { origin: Name, first_serial: u32 }
 
 NoSnapshot is Shown {
   fn text(self) -> Text {
-    "{@file_name} has no snapshot, so its serial would start again at {@first_serial}. "
-      + "To replace it, put its origin and serial in {@file_name}.json, with \"records\": []"
+    "{@origin.zone_file_name()} has no snapshot, "
+      + "so its serial would start again at {@first_serial}. To replace it, "
+      + "put its origin and serial in {snapshot_files.name_for(@origin)}, with \"records\": []"
   }
 }
 
@@ -48,14 +47,14 @@ WrongOrigin is Shown {
 }
 
 // A zone file whose serial would go back, as when its snapshot has been restored from a backup.
-data StaleSnapshot { file_name: Text, served: u32, saved: u32, next: u32 }
+data StaleSnapshot { origin: Name, served: u32, saved: u32, next: u32 }
 
 StaleSnapshot is Shown {
   fn text(self) -> Text {
     step = if is_behind(@saved, @served) { "" } else { " and would become {@next}" }
-    "{@file_name} has the serial {@served}, and its snapshot's is {@saved}{step}, "
-      + "which secondary servers wouldn't see as newer. "
-      + "To go on, put the serial {@served} in {@file_name}.json, with \"records\": []"
+    "{@origin.zone_file_name()} has the serial {@served}, and its snapshot's is {@saved}{step}, "
+      + "which secondary servers wouldn't see as newer. To go on, "
+      + "put the serial {@served} in {snapshot_files.name_for(@origin)}, with \"records\": []"
   }
 }
 
@@ -95,7 +94,8 @@ fn publish(plan: Plan, folder: Path, today: SerialDate? = none) {
     // The snapshot is saved first, so that a crash can't forget a serial that has been served. The
     // zone file is always written, in case the last run stopped between the two.
     if file.is_changed {
-      io.save("{folder}/{file.file_name()}.json", json.encode(file.snapshot))
+      snapshot_name = snapshot_files.name_for(file.snapshot.origin)
+      io.save("{folder}/{snapshot_name}", json.encode(file.snapshot))
     }
 
     io.save("{folder}/{file.file_name()}", file.text())
@@ -114,8 +114,8 @@ fn check_name_sizes(plan: Plan) {
 
 // Refuses a snapshot that's in the file of another of the plan's zones, which would overwrite it.
 fn read_snapshots(plan: Plan, folder: Path, existing_names: [Text]) -> List<Snapshot> {
-  owners = Map.of(plan.zones, zone => ("{zone.origin.zone_file_name()}.json", zone.origin))
-  existing_names.filter(name => name.ends_with(".zone.json")).map(file_name => {
+  owners = Map.of(plan.zones, zone => (snapshot_files.name_for(zone.origin), zone.origin))
+  existing_names.filter(snapshot_files.is_snapshot).map(file_name => {
     snapshot = read_snapshot("{folder}/{file_name}")
     if owners.get(file_name) is some(origin) and origin != snapshot.origin {
       fail WrongOrigin { file_name, origin, found: snapshot.origin }
@@ -132,14 +132,14 @@ fn check_serials(files: [ZoneFile], previous: [Snapshot], folder: Path, existing
     file_name = file.file_name()
     if not existing_names.has(file_name) { continue }
 
+    origin = file.snapshot.origin
     next = file.snapshot.serial
-    saved = saved_serials.get(file.snapshot.origin)
-      else fail NoSnapshot { file_name, first_serial: next }
+    saved = saved_serials.get(origin) else fail NoSnapshot { origin, first_serial: next }
     served = soa.find_serial(io.read("{folder}/{file_name}")) else continue
 
     // Serials wrap around, so a step on from a newer one can land on an older one.
     if is_behind(saved, served) or is_behind(next, served) {
-      fail StaleSnapshot { file_name, served, saved, next }
+      fail StaleSnapshot { origin, served, saved, next }
     }
   }
 }

@@ -72,10 +72,8 @@ test "a zone file that has no snapshot isn't overwritten" {
   by_hand = "@ 3600 IN SOA ns.example.net. dns.example.net. 2027010900 7200 900 1209600 300\n"
   io.make_folders("zones")
   io.save("zones/example.com.zone", by_hand)
-  expect publish(plan_saying("a"), "zones") fails NoSnapshot {
-    file_name: "example.com.zone",
-    first_serial: 1,
-  }
+  expect publish(plan_saying("a"), "zones") fails NoSnapshot { origin, first_serial: 1 }
+    and origin == Name("example.com")
 
   expect io.read_text("zones/example.com.zone") == by_hand
 
