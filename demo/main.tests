@@ -2,28 +2,88 @@ import sim
 import system { FakeDisk, FakeEnv }
 import tasks
 import unix { Stderr }
-import zonefile { Alias, Host, Mailbox, Name, TextEntry, Zone }
+import zonefile { Alias, Host, Name, Zone }
+import ./helpers {
+  edit_serial, empty_snapshot, folder_contents, is_same_or_newer, last_logged, name_of_size,
+  plan_of_zones, plan_path, plan_saying, printed, served_serial, snapshot_path, web_plan,
+  zone_file_names, zone_path,
+}
 
 with Fs, Disk, FileInfo, FileControl = FakeDisk.new()
 with Env = FakeEnv { arguments: ["plan.json", "zones"], trusts_arguments: true }
 
-fn plan_saying(value: Str) -> Plan {
-  origin = Name("example.com")
-  Plan {
-    zones: [
-      Zone { origin, servers: [Name("ns.example.net")], contact: Mailbox("dns@example.net") },
-    ],
-    texts: [TextEntry { name: origin, value }],
+// Ways to run the demo.
+
+fn publish_plan_file() {
+  io.save(
+    plan_path,
+    `{"zones": [{"origin": "example.com", "servers": ["ns.example.net"], "contact": "a@b.net"}]}`,
+  )
+  expect main() == 0
+}
+
+// Returns the message with which the demo refuses a plan, if it does.
+fn refusal(plan: Plan, today: SerialDate? = none) -> Text? {
+  io.make_folders("zones")
+  publish(plan, "zones", today) catch failure { return "{failure}" }
+  none
+}
+
+// Expects the demo to refuse the plan without changing any file, and returns its message.
+fn clean_refusal(plan: Plan, today: SerialDate? = none) -> Text {
+  before = folder_contents()
+  message = refusal(plan, today)
+  expect message is not none
+  expect folder_contents() == before
+  message else panic("it was published")
+}
+
+// Puts `contents` in a file, and expects the demo to name that file and change nothing. Returns the
+// reason that it gives.
+fn reason_for(path: Path, contents: [u8]) -> Text {
+  io.save(path, contents)
+  before = folder_contents()
+  expect main() == 1
+  expect folder_contents() == before
+  message = last_logged()
+  expect message.starts_with("error: \"{path}\": ")
+  message.trim_prefix("error: \"{path}\": ")
+}
+
+// Runs the demo, which has to publish just if neither the snapshot nor its successor is behind the
+// zone file.
+fn expect_no_step_back(plan: Plan, is_dated: Bool) {
+  today: SerialDate? = if is_dated { SerialDate("2027-01-09") } else { none }
+  served = served_serial() else panic("nothing is served")
+  saved = json.decode<Snapshot>(io.read(snapshot_path))
+  next = zonefile.build(plan, [saved], today).0[0].snapshot.serial
+  if is_same_or_newer(saved.serial, served) and is_same_or_newer(next, served) {
+    publish(plan, "zones", today)
+    expect served_serial() == next
+  } else {
+    message = clean_refusal(plan, today)
+    expect ["example.com.zone ", " {served}", " {saved.serial}"].all(it => message.contains(it))
   }
 }
 
-fn served_serial() -> Int? {
-  text = io.read_text("zones/example.com.zone") catch io.Error { reason: :missing, .. } {
-    return none
-  }
+// What the tests choose among.
 
-  text.lines()[1].words().list()[6].to_int()
+type Step = say_a | say_b | leave_plan | lose_snapshot
+
+type Mishap = backup | restore_snapshot | restore_file | edit_file(u32) | edit_snapshot(u32)
+
+type Run { mishap: Mishap?, says_a: Bool, is_dated: Bool }
+
+// These are in the order of their files, since the demo names the first one that's wrong.
+table Owner | origin: Str      | snapshot_name: Str {
+  classless | "0/26.192.arpa." | "0+26.192.arpa.zone.json"
+  root      | "."              | "@.zone.json"
+  plain     | "example.com."   | "example.com.zone.json"
 }
+
+type Damage = cut | bad_byte | stray_bracket
+
+// Ordinary runs.
 
 test "the serial carries over from one run to the next" {
   publish(plan_saying("a"), "zones")
@@ -43,108 +103,6 @@ test "a warning is printed on every run, and the zone is still published" {
     + "wbe.example.com., which leads to a name with no records\n"
   expect Stderr.write.calls.flat_map(call => call.args.bytes) == warning.repeat(2).bytes
   expect served_serial() == 1
-}
-
-test "runs at the same time each get a serial of their own" {
-  _ = tasks.map(["a", "b", "c"], value => publish(plan_saying(value), "zones"))
-  expect served_serial() == 3
-}
-
-test "runs at the same time each get a count of their own for the day" {
-  _ = tasks.map(
-    ["a", "b", "c"],
-    value => publish(plan_saying(value), "zones", SerialDate("2027-01-09")),
-  )
-  expect served_serial() == 2027010902
-}
-
-test "a serial that may have been served is never used for other contents" {
-  simulate(() => sim.with_crashes(() => {
-    publish(plan_saying("a"), "zones") catch _ {}
-  }))
-
-  served = served_serial() else return
-  publish(plan_saying("b"), "zones")
-  expect served_serial() == served + 1
-}
-
-test "a zone file that has no snapshot isn't overwritten" {
-  by_hand = "@ 3600 IN SOA ns.example.net. dns.example.net. 2027010900 7200 900 1209600 300\n"
-  io.make_folders("zones")
-  io.save("zones/example.com.zone", by_hand)
-  expect publish(plan_saying("a"), "zones") fails NoSnapshot { origin, first_serial: 1 }
-    and origin == Name("example.com")
-
-  expect io.read_text("zones/example.com.zone") == by_hand
-
-  // This is what the message says to do.
-  io.save(
-    "zones/example.com.zone.json",
-    `{"origin": "example.com", "serial": 2027010900, "records": []}`,
-  )
-  publish(plan_saying("a"), "zones")
-  expect served_serial() == 2027010901
-}
-
-test "a date doesn't make up for a lost snapshot" {
-  today = SerialDate("2027-01-09")
-  for value in ["a", "b"] { publish(plan_saying(value), "zones", today) }
-  io.remove("zones/example.com.zone.json")
-  expect publish(plan_saying("c"), "zones", today) fails NoSnapshot { first_serial: 2027010900, .. }
-  expect served_serial() == 2027010901
-}
-
-type Step = say_a | say_b | leave_plan | lose_snapshot
-
-test "the served serial advances just when its file changes, even if a snapshot is lost" (
-  steps: List<Step>,
-) {
-  publish(plan_saying("a"), "zones")
-  var has_snapshot = true
-  for step in steps {
-    text = io.read_text("zones/example.com.zone")
-    serial = served_serial() else panic("nothing is served")
-    match step {
-      :say_a | :say_b => publish(plan_saying(step.name), "zones") catch NoSnapshot(_) {
-        expect not has_snapshot
-      }
-      :leave_plan => publish(Plan { zones: [] }, "zones")
-      :lose_snapshot => if has_snapshot {
-        io.remove("zones/example.com.zone.json")
-        has_snapshot = false
-      }
-    }
-
-    expect io.read_text("zones/example.com.zone") == text or served_serial() == serial + 1
-  }
-}
-
-// Returns a name of `size` bytes, not counting its final dot.
-fn name_of_size(size: Size) -> Name {
-  require size >= 1
-
-  full_labels = (size - 1) / 64
-  rest = size - 64 * full_labels
-  Name(
-    "{"a".repeat(63)}.".repeat(full_labels)
-      + if rest == 64 { "a".repeat(62) + ".a" } else { "a".repeat(rest) }
-  )
-}
-
-fn plan_of_zones(origins: [Name]) -> Plan {
-  zone = plan_saying("").zones[0]
-  Plan { zones: origins.map(origin => Zone { ..zone, origin }) }
-}
-
-fn zone_file_names() -> List<Text> {
-  io.list_names("zones").filter(name => name.contains(".zone"))
-}
-
-// Returns the message with which the demo refuses a plan, if it does.
-fn refusal(plan: Plan, today: SerialDate? = none) -> Text? {
-  io.make_folders("zones")
-  publish(plan, "zones", today) catch failure { return "{failure}" }
-  none
 }
 
 test "a zone whose name is too long for a file is refused before any is written" {
@@ -169,32 +127,153 @@ test "the demo publishes all of a plan's zones or none, whatever their names" {
   expect is_published == origins.all(origin => origin.absolute.trim_suffix(".").size <= 245)
 }
 
-const zone_path: Path = "zones/example.com.zone"
-const snapshot_path: Path = "zones/example.com.zone.json"
+// Runs that overlap or crash.
 
-fn folder_contents() -> Map<Text, List<u8>> {
-  Map.of(io.list_names("zones"), name => (name, io.read("zones/{name}")))
+test "runs at the same time each get a serial of their own" {
+  _ = tasks.map(["a", "b", "c"], value => publish(plan_saying(value), "zones"))
+  expect served_serial() == 3
 }
 
-// Expects the demo to refuse the plan without changing any file, and returns its message.
-fn clean_refusal(plan: Plan, today: SerialDate? = none) -> Text {
-  before = folder_contents()
-  message = refusal(plan, today)
-  expect message is not none
-  expect folder_contents() == before
-  message else panic("it was published")
+test "runs at the same time each get a count of their own for the day" {
+  _ = tasks.map(
+    ["a", "b", "c"],
+    value => publish(plan_saying(value), "zones", SerialDate("2027-01-09")),
+  )
+  expect served_serial() == 2027010902
 }
 
-// This is how README.md says to take over a zone.
-fn empty_snapshot(serial: Int, origin: Str = "example.com") -> Text {
-  "\{\"origin\": \"{origin}\", \"serial\": {serial}, \"records\": []}"
+test "a serial that may have been served is never used for other contents" {
+  simulate(() => sim.with_crashes(() => {
+    publish(plan_saying("a"), "zones") catch _ {}
+  }))
+
+  served = served_serial() else return
+  publish(plan_saying("b"), "zones")
+  expect served_serial() == served + 1
 }
 
-// Edits the serial in the zone file, as its owner might by hand.
-fn edit_serial(serial: Int) {
-  served = served_serial() else panic("nothing is served")
-  io.save(zone_path, io.read_text(zone_path).replace(" {served} 7200 ", " {serial} 7200 "))
+test "a serial doesn't go back if the disk fails or the demo crashes" {
+  publish(plan_saying("a"), "zones")
+  edit_serial(50)
+  simulate(() => sim.with_crashes(() => {
+    publish(plan_saying("b"), "zones") catch _ {}
+  }))
+
+  expect served_serial() == 50
 }
+
+// Snapshots that are missing, or in the wrong file.
+
+test "a zone file that has no snapshot isn't overwritten" {
+  by_hand = "@ 3600 IN SOA ns.example.net. dns.example.net. 2027010900 7200 900 1209600 300\n"
+  io.make_folders("zones")
+  io.save(zone_path, by_hand)
+  expect publish(plan_saying("a"), "zones") fails NoSnapshot { origin, first_serial: 1 }
+    and origin == Name("example.com")
+
+  expect io.read_text(zone_path) == by_hand
+
+  // This is what the message says to do.
+  io.save(snapshot_path, empty_snapshot(2027010900))
+  publish(plan_saying("a"), "zones")
+  expect served_serial() == 2027010901
+}
+
+test "a date doesn't make up for a lost snapshot" {
+  today = SerialDate("2027-01-09")
+  for value in ["a", "b"] { publish(plan_saying(value), "zones", today) }
+  io.remove(snapshot_path)
+  expect publish(plan_saying("c"), "zones", today) fails NoSnapshot { first_serial: 2027010900, .. }
+  expect served_serial() == 2027010901
+}
+
+test "a zone whose snapshot is lost is said to start again" {
+  publish(plan_saying("a"), "zones")
+  io.remove(snapshot_path)
+  expect clean_refusal(plan_saying("a"), SerialDate("2027-01-09"))
+    == "example.com.zone has no snapshot, so its serial would start again at 2027010900. "
+      + `To replace it, put its origin and serial in example.com.zone.json, with "records": []`
+}
+
+test "the served serial advances just when its file changes, even if a snapshot is lost" (
+  steps: List<Step>,
+) {
+  publish(plan_saying("a"), "zones")
+  var has_snapshot = true
+  for step in steps {
+    text = io.read_text(zone_path)
+    serial = served_serial() else panic("nothing is served")
+    match step {
+      :say_a | :say_b => publish(plan_saying(step.name), "zones") catch NoSnapshot(_) {
+        expect not has_snapshot
+      }
+      :leave_plan => publish(Plan { zones: [] }, "zones")
+      :lose_snapshot => if has_snapshot {
+        io.remove(snapshot_path)
+        has_snapshot = false
+      }
+    }
+
+    expect io.read_text(zone_path) == text or served_serial() == serial + 1
+  }
+}
+
+test "a snapshot counts under any name that ends in .zone.json, and that file is left alone" {
+  io.make_folders("zones")
+  io.save("zones/backup.zone.json", empty_snapshot(41))
+  publish(web_plan(), "zones")
+  expect printed() == ["example.com.zone: serial 42, changed"]
+  expect io.read_text("zones/backup.zone.json") == empty_snapshot(41)
+  expect clean_refusal(web_plan()) == "the zone example.com. has two previous snapshots"
+}
+
+test "a snapshot whose origin is mistyped isn't overwritten" {
+  mistyped = empty_snapshot(2026123107, "exmaple.com")
+  io.make_folders("zones")
+  io.save(snapshot_path, mistyped)
+  if each(false, true) { io.save("zones/exmaple.com.zone.json", mistyped) }
+  expect clean_refusal(plan_saying("a"))
+    == "example.com.zone.json has the origin exmaple.com., but is the snapshot file of example.com. "
+      + "To go on, correct its origin or move it away"
+
+  io.save(snapshot_path, empty_snapshot(2026123107, "Example.COM."))
+  publish(plan_saying("a"), "zones")
+  expect served_serial() == 2026123108
+}
+
+test "no zone's snapshot is overwritten with another's, whichever files hold them" {
+  io.make_folders("zones")
+  var holders = Map<Owner, Owner>(), planned = List<Owner>()
+  for owner in Owner.all {
+    if each(false, true) { planned.push(owner) }
+    held = Owner.all.get(each(0..=Owner.all.size)) else continue
+    io.save("zones/{owner.snapshot_name}", empty_snapshot(7, held.origin))
+    holders[owner] = held
+  }
+
+  var plan = plan_of_zones(planned.map(owner => Name(owner.origin)))
+  if planned.has(:root) {
+    plan.hosts = [Host { name: Name("ns.example.net"), addresses: [:v4(1)] }]
+  }
+
+  if planned.first_where(owner => holders.get(owner) is some(held) and held != owner)
+      is some(owner) {
+    expect clean_refusal(plan).starts_with(
+      "{owner.snapshot_name} has the origin {holders[owner].origin}, "
+        + "but is the snapshot file of {owner.origin} "
+    )
+  } else if Set.of(holders.values()).size < holders.size {
+    expect clean_refusal(plan).ends_with("has two previous snapshots")
+  } else {
+    publish(plan, "zones")
+  }
+
+  for owner, held in holders {
+    expect json.decode<Snapshot>(io.read("zones/{owner.snapshot_name}")).origin == Name(held.origin)
+  }
+}
+
+// Zone files and snapshots whose serials differ.
 
 test "a snapshot that's restored from a backup can't take a serial back" {
   today = SerialDate("2027-01-09")
@@ -251,24 +330,6 @@ test "a zone file that's behind its snapshot catches up" {
   expect folder_contents() == second
 }
 
-fn web_plan() -> Plan {
-  Plan {
-    zones: [Zone { ..plan_saying("").zones[0], contact: Mailbox("dns@example.com") }],
-    hosts: [Host { name: Name("web.example.com"), addresses: [:v4(0xc000_020a)] }],
-  }
-}
-
-fn printed() -> List<Text> { Console.print.calls.map(call => call.args.t) }
-
-test "a snapshot counts under any name that ends in .zone.json, and that file is left alone" {
-  io.make_folders("zones")
-  io.save("zones/backup.zone.json", empty_snapshot(41))
-  publish(web_plan(), "zones")
-  expect printed() == ["example.com.zone: serial 42, changed"]
-  expect io.read_text("zones/backup.zone.json") == empty_snapshot(41)
-  expect clean_refusal(web_plan()) == "the zone example.com. has two previous snapshots"
-}
-
 test "the first serial in a zone file is the one that counts" {
   ahead = "@ IN SOA ns dns 50 1 2 3 4\n"
   behind = "@ IN SOA ns dns 7 1 2 3 4\n"
@@ -293,39 +354,6 @@ test "the snapshot is trusted if the SOA record runs over several lines" {
   publish(plan_saying("a"), "zones")
   expect served_serial() == serial + 1
 }
-
-test "a zone whose snapshot is lost is said to start again" {
-  publish(plan_saying("a"), "zones")
-  io.remove(snapshot_path)
-  expect clean_refusal(plan_saying("a"), SerialDate("2027-01-09"))
-    == "example.com.zone has no snapshot, so its serial would start again at 2027010900. "
-      + `To replace it, put its origin and serial in example.com.zone.json, with "records": []`
-}
-
-// How secondary servers compare serials (RFC 1982, section 3.2).
-fn is_same_or_newer(serial: Int, held: Int) -> Bool {
-  (held <= serial and serial - held < 1 << 31) or held - serial > 1 << 31
-}
-
-// Runs the demo, which has to publish just if neither the snapshot nor its successor is behind the
-// zone file.
-fn expect_no_step_back(plan: Plan, is_dated: Bool) {
-  today: SerialDate? = if is_dated { SerialDate("2027-01-09") } else { none }
-  served = served_serial() else panic("nothing is served")
-  saved = json.decode<Snapshot>(io.read(snapshot_path))
-  next = zonefile.build(plan, [saved], today).0[0].snapshot.serial
-  if is_same_or_newer(saved.serial, served) and is_same_or_newer(next, served) {
-    publish(plan, "zones", today)
-    expect served_serial() == next
-  } else {
-    message = clean_refusal(plan, today)
-    expect ["example.com.zone ", " {served}", " {saved.serial}"].all(it => message.contains(it))
-  }
-}
-
-type Mishap = backup | restore_snapshot | restore_file | edit_file(u32) | edit_snapshot(u32)
-
-type Run { mishap: Mishap?, says_a: Bool, is_dated: Bool }
 
 test "a served serial only stays or advances, whatever is restored or edited" (runs: List<Run>) {
   publish(plan_saying("a"), "zones")
@@ -355,94 +383,7 @@ test "a served serial only stays or advances, however far it is from its snapsho
   expect_no_step_back(plan_saying(each("a", "b")), is_dated: each(false, true))
 }
 
-test "a serial doesn't go back if the disk fails or the demo crashes" {
-  publish(plan_saying("a"), "zones")
-  edit_serial(50)
-  simulate(() => sim.with_crashes(() => {
-    publish(plan_saying("b"), "zones") catch _ {}
-  }))
-
-  expect served_serial() == 50
-}
-
-test "a snapshot whose origin is mistyped isn't overwritten" {
-  mistyped = empty_snapshot(2026123107, "exmaple.com")
-  io.make_folders("zones")
-  io.save(snapshot_path, mistyped)
-  if each(false, true) { io.save("zones/exmaple.com.zone.json", mistyped) }
-  expect clean_refusal(plan_saying("a"))
-    == "example.com.zone.json has the origin exmaple.com., but is the snapshot file of example.com. "
-      + "To go on, correct its origin or move it away"
-
-  io.save(snapshot_path, empty_snapshot(2026123107, "Example.COM."))
-  publish(plan_saying("a"), "zones")
-  expect served_serial() == 2026123108
-}
-
-// These are in the order of their files, since the demo names the first one that's wrong.
-table Owner | origin: Str      | snapshot_name: Str {
-  classless | "0/26.192.arpa." | "0+26.192.arpa.zone.json"
-  root      | "."              | "@.zone.json"
-  plain     | "example.com."   | "example.com.zone.json"
-}
-
-test "no zone's snapshot is overwritten with another's, whichever files hold them" {
-  io.make_folders("zones")
-  var holders = Map<Owner, Owner>(), planned = List<Owner>()
-  for owner in Owner.all {
-    if each(false, true) { planned.push(owner) }
-    held = Owner.all.get(each(0..=Owner.all.size)) else continue
-    io.save("zones/{owner.snapshot_name}", empty_snapshot(7, held.origin))
-    holders[owner] = held
-  }
-
-  var plan = plan_of_zones(planned.map(owner => Name(owner.origin)))
-  if planned.has(:root) {
-    plan.hosts = [Host { name: Name("ns.example.net"), addresses: [:v4(1)] }]
-  }
-
-  if planned.first_where(owner => holders.get(owner) is some(held) and held != owner)
-      is some(owner) {
-    expect clean_refusal(plan).starts_with(
-      "{owner.snapshot_name} has the origin {holders[owner].origin}, "
-        + "but is the snapshot file of {owner.origin} "
-    )
-  } else if Set.of(holders.values()).size < holders.size {
-    expect clean_refusal(plan).ends_with("has two previous snapshots")
-  } else {
-    publish(plan, "zones")
-  }
-
-  for owner, held in holders {
-    expect json.decode<Snapshot>(io.read("zones/{owner.snapshot_name}")).origin == Name(held.origin)
-  }
-}
-
-const plan_path: Path = "plan.json"
-
-fn publish_plan_file() {
-  io.save(
-    plan_path,
-    `{"zones": [{"origin": "example.com", "servers": ["ns.example.net"], "contact": "a@b.net"}]}`,
-  )
-  expect main() == 0
-}
-
-fn last_logged() -> Text {
-  "{(Log.line.calls.last() else panic("nothing was said")).args.s}"
-}
-
-// Puts `contents` in a file, and expects the demo to name that file and change nothing. Returns the
-// reason that it gives.
-fn reason_for(path: Path, contents: [u8]) -> Text {
-  io.save(path, contents)
-  before = folder_contents()
-  expect main() == 1
-  expect folder_contents() == before
-  message = last_logged()
-  expect message.starts_with("error: \"{path}\": ")
-  message.trim_prefix("error: \"{path}\": ")
-}
+// Files that can't be read.
 
 test "a plan or a snapshot that's cut short is named" {
   publish_plan_file()
@@ -455,8 +396,6 @@ test "a snapshot that has a bad serial or isn't UTF-8 is named" {
   expect reason_for(snapshot_path, empty_snapshot(-1)) == `"serial": must be 0 to 4294967295`
   expect reason_for(snapshot_path, [0xff, 0xfe]) == "must be JSON in UTF-8"
 }
-
-type Damage = cut | bad_byte | stray_bracket
 
 test "any file that the demo reads is named, wherever it's damaged" {
   set_time_limit(120s)
