@@ -45,6 +45,14 @@ pub fn folder_contents() -> Map<Text, List<u8>> {
   Map.of(io.list_names("zones"), name => (name, io.read("zones/{name}")))
 }
 
+// Runs `action`, and expects it to change no file in the folder.
+pub fn changing_nothing<T, E>(action: fn() -> T fails E) -> T {
+  before = folder_contents()
+  outcome = action()
+  expect folder_contents() == before
+  outcome
+}
+
 pub fn zone_file_names() -> List<Text> {
   io.list_names("zones").filter(name => name.contains(".zone"))
 }

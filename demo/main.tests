@@ -4,9 +4,9 @@ import tasks
 import unix { Stderr }
 import zonefile { Alias, Host, Name, Zone }
 import ./helpers {
-  edit_serial, empty_snapshot, folder_contents, is_same_or_newer, last_logged, name_of_size,
-  plan_of_zones, plan_path, plan_saying, printed, served_serial, snapshot_path, web_plan,
-  zone_file_names, zone_path,
+  changing_nothing, edit_serial, empty_snapshot, folder_contents, is_same_or_newer, last_logged,
+  name_of_size, plan_of_zones, plan_path, plan_saying, printed, served_serial, snapshot_path,
+  web_plan, zone_file_names, zone_path,
 }
 
 with Fs, Disk, FileInfo, FileControl = FakeDisk.new()
@@ -31,20 +31,14 @@ fn refusal(plan: Plan, today: SerialDate? = none) -> Text? {
 
 // Expects the demo to refuse the plan without changing any file, and returns its message.
 fn clean_refusal(plan: Plan, today: SerialDate? = none) -> Text {
-  before = folder_contents()
-  message = refusal(plan, today)
-  expect message is not none
-  expect folder_contents() == before
-  message else panic("it was published")
+  changing_nothing(() => refusal(plan, today)) else panic("it was published")
 }
 
 // Puts `contents` in a file, and expects the demo to name that file and change nothing. Returns the
 // reason that it gives.
 fn reason_for(path: Path, contents: [u8]) -> Text {
   io.save(path, contents)
-  before = folder_contents()
-  expect main() == 1
-  expect folder_contents() == before
+  expect changing_nothing(main) == 1
   message = last_logged()
   expect message.starts_with("error: \"{path}\": ")
   message.trim_prefix("error: \"{path}\": ")
@@ -73,6 +67,13 @@ type Step = say_a | say_b | leave_plan | lose_snapshot
 type Mishap = backup | restore_snapshot | restore_file | edit_file(u32) | edit_snapshot(u32)
 
 type Run { mishap: Mishap?, says_a: Bool, is_dated: Bool }
+
+// Where a zone file that has no snapshot came from. Each has a serial of its own.
+table Orphan | serial: Int {
+  by_hand    | 2027010900
+  undated    | 1
+  dated      | 2027010901
+}
 
 // These are in the order of their files, since the demo names the first one that's wrong.
 table Owner | origin: Str      | snapshot_name: Str {
@@ -164,35 +165,36 @@ test "a serial doesn't go back if the disk fails or the demo crashes" {
 
 // Snapshots that are missing, or in the wrong file.
 
-test "a zone file that has no snapshot isn't overwritten" {
-  by_hand = "@ 3600 IN SOA ns.example.net. dns.example.net. 2027010900 7200 900 1209600 300\n"
-  io.make_folders("zones")
-  io.save(zone_path, by_hand)
-  expect publish(plan_saying("a"), "zones") fails NoSnapshot { origin, first_serial: 1 }
-    and origin == Name("example.com")
+test "a zone file that has no snapshot isn't overwritten, even with a date" {
+  day = SerialDate("2027-01-09")
+  orphan = each(Orphan.all)
+  match orphan {
+    :by_hand => {
+      io.make_folders("zones")
+      io.save(
+        zone_path,
+        "@ 3600 IN SOA ns.example.net. dns.example.net. 2027010900 7200 900 1209600 300\n",
+      )
+    }
+    :undated => publish(plan_saying("a"), "zones")
+    :dated => for value in ["a", "b"] { publish(plan_saying(value), "zones", day) }
+  }
 
-  expect io.read_text(zone_path) == by_hand
+  if orphan != :by_hand {
+    expect served_serial() == orphan.serial
+    io.remove(snapshot_path)
+  }
+
+  plan = plan_saying(each("a", "c"))
+  (today, first_serial): (SerialDate?, Int) = each((none, 1), (day, 2027010900))
+  expect clean_refusal(plan, today)
+    == "example.com.zone has no snapshot, so its serial would start again at {first_serial}. "
+      + `To replace it, put its origin and serial in example.com.zone.json, with "records": []`
 
   // This is what the message says to do.
-  io.save(snapshot_path, empty_snapshot(2027010900))
-  publish(plan_saying("a"), "zones")
-  expect served_serial() == 2027010901
-}
-
-test "a date doesn't make up for a lost snapshot" {
-  today = SerialDate("2027-01-09")
-  for value in ["a", "b"] { publish(plan_saying(value), "zones", today) }
-  io.remove(snapshot_path)
-  expect publish(plan_saying("c"), "zones", today) fails NoSnapshot { first_serial: 2027010900, .. }
-  expect served_serial() == 2027010901
-}
-
-test "a zone whose snapshot is lost is said to start again" {
-  publish(plan_saying("a"), "zones")
-  io.remove(snapshot_path)
-  expect clean_refusal(plan_saying("a"), SerialDate("2027-01-09"))
-    == "example.com.zone has no snapshot, so its serial would start again at 2027010900. "
-      + `To replace it, put its origin and serial in example.com.zone.json, with "records": []`
+  io.save(snapshot_path, empty_snapshot(orphan.serial))
+  publish(plan, "zones")
+  expect served_serial() == orphan.serial + 1
 }
 
 test "the served serial advances just when its file changes, even if a snapshot is lost" (
