@@ -44,10 +44,14 @@ fn reason_for(path: Path, contents: [u8]) -> Text {
   message.trim_prefix("error: \"{path}\": ")
 }
 
-// Runs the demo, which has to publish just if neither the snapshot nor its successor is behind the
-// zone file.
-fn expect_no_step_back(plan: Plan, is_dated: Bool) {
-  today: SerialDate? = if is_dated { SerialDate("2027-01-09") } else { none }
+// Runs the demo, which has to publish just if there's a snapshot, and neither that nor its
+// successor is behind the zone file.
+fn expect_no_step_back(plan: Plan, today: SerialDate?) {
+  if not io.exists(snapshot_path) {
+    expect clean_refusal(plan, today).starts_with("example.com.zone has no snapshot,")
+    return
+  }
+
   served = served_serial() else panic("nothing is served")
   saved = json.decode<Snapshot>(io.read(snapshot_path))
   next = zonefile.build(plan, [saved], today).0[0].snapshot.serial
@@ -60,13 +64,50 @@ fn expect_no_step_back(plan: Plan, is_dated: Bool) {
   }
 }
 
+// Publishes the zone once. Then for each run it lets the mishap happen, and has `try_run` run the
+// demo.
+fn play<E>(runs: [Run], try_run: fn(Run, Plan) fails E) {
+  publish(plan_saying("a"), "zones")
+  var backup = folder_contents()
+  for run in runs {
+    match run.mishap {
+      none => {}
+      some(:backup) => for name, contents in folder_contents() { backup[name] = contents }
+      some(:restore_snapshot) => io.save(snapshot_path, backup["example.com.zone.json"])
+      some(:restore_file) => io.save(zone_path, backup["example.com.zone"])
+      some(:edit_file(serial)) => edit_serial(serial)
+      some(:edit_snapshot(serial)) => io.save(snapshot_path, empty_snapshot(serial))
+      some(:lose_snapshot) => if io.exists(snapshot_path) { io.remove(snapshot_path) }
+    }
+
+    try_run(run, match run.edition {
+      :says_a => plan_saying("a")
+      :says_b => plan_saying("b")
+      :has_no_zone => Plan { zones: [] }
+    })
+  }
+}
+
 // What the tests choose among.
 
-type Step = say_a | say_b | leave_plan | lose_snapshot
+type Mishap =
+  | backup
+  | restore_snapshot
+  | restore_file
+  | edit_file(u32)
+  | edit_snapshot(u32)
+  | lose_snapshot
 
-type Mishap = backup | restore_snapshot | restore_file | edit_file(u32) | edit_snapshot(u32)
+type Edition = says_a | says_b | has_no_zone
 
-type Run { mishap: Mishap?, says_a: Bool, is_dated: Bool }
+// One run of the demo, and what happens to its folder just before.
+type Run { mishap: Mishap?, edition: Edition, is_dated: Bool }
+
+type UneditedRun = Run where it.mishap is none | some(:lose_snapshot)
+
+fn Run.today(self) -> SerialDate? {
+  if @is_dated { SerialDate("2027-01-09") } else { none }
+}
 
 // Where a zone file that has no snapshot came from. Each has a serial of its own.
 table Orphan | serial: Int {
@@ -198,26 +239,18 @@ test "a zone file that has no snapshot isn't overwritten, even with a date" {
 }
 
 test "the served serial advances just when its file changes, even if a snapshot is lost" (
-  steps: List<Step>,
+  runs: List<UneditedRun>,
 ) {
-  publish(plan_saying("a"), "zones")
   var has_snapshot = true
-  for step in steps {
+  play(runs, (run, plan) => {
     text = io.read_text(zone_path)
     serial = served_serial() else panic("nothing is served")
-    match step {
-      :say_a | :say_b => publish(plan_saying(step.name), "zones") catch NoSnapshot(_) {
-        expect not has_snapshot
-      }
-      :leave_plan => publish(Plan { zones: [] }, "zones")
-      :lose_snapshot => if has_snapshot {
-        io.remove(snapshot_path)
-        has_snapshot = false
-      }
-    }
+    if run.mishap == :lose_snapshot { has_snapshot = false }
+    publish(plan, "zones", run.today()) catch NoSnapshot(_) { expect not has_snapshot }
 
-    expect io.read_text(zone_path) == text or served_serial() == serial + 1
-  }
+    next = if run.is_dated { max(serial + 1, 2027010900) } else { serial + 1 }
+    expect io.read_text(zone_path) == text or served_serial() == next
+  })
 }
 
 test "a snapshot counts under any name that ends in .zone.json, and that file is left alone" {
@@ -358,20 +391,13 @@ test "the snapshot is trusted if the SOA record runs over several lines" {
 }
 
 test "a served serial only stays or advances, whatever is restored or edited" (runs: List<Run>) {
-  publish(plan_saying("a"), "zones")
-  var backup = folder_contents()
-  for run in runs {
-    match run.mishap {
-      none => {}
-      some(:backup) => backup = folder_contents()
-      some(:restore_snapshot) => io.save(snapshot_path, backup["example.com.zone.json"])
-      some(:restore_file) => io.save(zone_path, backup["example.com.zone"])
-      some(:edit_file(serial)) => edit_serial(serial)
-      some(:edit_snapshot(serial)) => io.save(snapshot_path, empty_snapshot(serial))
+  play(runs, (run, plan) => {
+    if plan.zones.is_empty() {
+      changing_nothing(() => publish(plan, "zones", run.today()))
+    } else {
+      expect_no_step_back(plan, run.today())
     }
-
-    expect_no_step_back(plan_saying(if run.says_a { "a" } else { "b" }), run.is_dated)
-  }
+  })
 }
 
 // Generated serials seldom fall where "newer" turns into "older".
@@ -382,7 +408,7 @@ test "a served serial only stays or advances, however far it is from its snapsho
   snapshot = json.decode<Snapshot>(io.read(snapshot_path))
   io.save(snapshot_path, json.encode(Snapshot { ..snapshot, serial: u32(saved) }))
   edit_serial((saved - lead).floor_mod(1 << 32))
-  expect_no_step_back(plan_saying(each("a", "b")), is_dated: each(false, true))
+  expect_no_step_back(plan_saying(each("a", "b")), each(none, SerialDate("2027-01-09")))
 }
 
 // Files that can't be read.
