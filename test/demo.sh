@@ -46,53 +46,48 @@ cat > "$folder/dated.json" <<END
  "hosts": [{"name": "web.example.com", "addresses": ["192.0.2.10"]}]}
 END
 
-# Runs the demo on an empty folder, and expects the exit code $1 and the words $2. The rest are the
+# From here on, the demo publishes $plan to $zones.
+plan="$folder/dated.json"
+run() { "$folder/demo" "$plan" "$zones" "$@" > "$folder/log" 2>&1; }
+expect_said() { grep -qF "$1" "$folder/log" || fail "for $1, it said: $(cat "$folder/log")"; }
+contents() { (cd "$zones"; ls -A | while read -r name; do echo "$name $(cksum < "$name")"; done); }
+
+# Expects the demo to give the exit code $1 and the words $2, and to change no file. The rest are the
 # arguments after the folder.
 expect_refused() {
-  expected=$1 words=$2 code=0
+  expected=$1 words=$2 before=$(contents) code=0
   shift 2
-  "$folder/demo" "$folder/dated.json" "$folder/dated" "$@" > "$folder/log" 2>&1 || code=$?
-  [ "$code" = "$expected" ] || fail "$* gave the exit code $code"
-  grep -qF "$words" "$folder/log" || fail "$* gave: $(cat "$folder/log")"
-  [ -z "$(ls -A "$folder/dated")" ] || fail "$* wrote something"
+  run "$@" || code=$?
+  [ "$code" = "$expected" ] || fail "for $words, it gave the exit code $code"
+  expect_said "$words"
+  [ "$(contents)" = "$before" ] || fail "for $words, it changed a file"
 }
 
-mkdir "$folder/dated"
+zones="$folder/dated"
+mkdir "$zones"
 for date in 2027-1-9 20270109 2027-02-29 1999-12-31 2100-01-01 ''; do
   expect_refused 1 "\"$date\" isn't a date" "$date"
 done
 expect_refused 2 'usage: demo PLAN.json FOLDER [YYYY-MM-DD]' 2027-01-09 more
 
-printed=$("$folder/demo" "$folder/dated.json" "$folder/dated" 2027-01-09)
+printed=$("$folder/demo" "$plan" "$zones" 2027-01-09)
 [ "$printed" = 'example.com.zone: serial 2027010900, changed
 2.0.192.in-addr.arpa.zone: serial 2027010900, changed' ] || fail "with a date, it printed: $printed"
 
-zone="$folder/edited/example.com.zone"
-run() { "$folder/demo" "$folder/dated.json" "$folder/edited" "$@" > "$folder/log" 2>&1; }
-expect_said() { grep -qF "$1" "$folder/log" || fail "for $1, it said: $(cat "$folder/log")"; }
-
-# Expects the demo to fail with the words $1, and to change no file. The rest are its last arguments.
-expect_untouched() {
-  words=$1 before=$(cksum "$folder"/edited/*) code=0
-  shift
-  run "$@" || code=$?
-  [ "$code" = 1 ] || fail "for $words, it gave the exit code $code"
-  expect_said "$words"
-  [ "$(cksum "$folder"/edited/*)" = "$before" ] || fail "for $words, it changed a file"
-}
-
+zones="$folder/edited"
+zone="$zones/example.com.zone"
 edit_serial() { sed "s/ [0-9]* 7200 / $1 7200 /" "$zone" > "$folder/text"; mv "$folder/text" "$zone"; }
 
 run
 edit_serial 50
-expect_untouched "example.com.zone has the serial 50, and its snapshot's is 1,"
+expect_refused 1 "example.com.zone has the serial 50, and its snapshot's is 1,"
 edit_serial 4294967295
 run
 expect_said 'example.com.zone: serial 1, unchanged'
 
 echo '{"origin": "exmaple.com", "serial": 2026123107, "records": []}' > "$zone.json"
-expect_untouched 'example.com.zone.json has the origin exmaple.com., but is the snapshot file of example.com.'
+expect_refused 1 'example.com.zone.json has the origin exmaple.com., but is the snapshot file of example.com.'
 printf '{"origin": "example.com",' > "$zone.json"
-expect_untouched "\"$zone.json\": must be JSON, but ends too soon"
+expect_refused 1 "\"$zone.json\": must be JSON, but ends too soon"
 rm "$zone.json"
-expect_untouched 'would start again at 2027010900' 2027-01-09
+expect_refused 1 'would start again at 2027010900' 2027-01-09
