@@ -1,5 +1,5 @@
-import zonefile { Name, Plan, Reason, TextEntry, build, find_warnings }
-import ./helpers { alias, delegation, host, lines, warnings_of, zone }
+import zonefile { Plan, Reason, build, find_warnings }
+import ./helpers { alias, delegation, host, lines, txt, warnings_of, zone }
 
 fn faults(plan: Plan) -> List<(Text, Reason)> {
   warnings_of(plan).map(warning => ("{warning.name}", warning.reason))
@@ -27,7 +27,7 @@ test "an alias that leads into a circle or to nothing is published, with a warni
 test "a chain may end at any record, but not at a name that only has names beneath it" {
   plan = Plan {
     zones: [zone("x"), zone("y")],
-    texts: [TextEntry { name: Name("text.empty.y"), value: "" }],
+    texts: [txt("text.empty.y", "")],
     aliases: [
       alias("a.x", "a.y"),
       alias("a.y", "empty.y"),

@@ -2,7 +2,7 @@ import zonefile {
   Alias, Host, MailServer, Mailbox, Name, Plan, Pointer, Seconds, Service, TextEntry, Timers, Zone,
   build,
 }
-import ./helpers { alias, host, lines, refusal, zone }
+import ./helpers { alias, host, lines, mail, refusal, txt, zone }
 import ./reader
 
 fn sample() -> Plan {
@@ -10,11 +10,11 @@ fn sample() -> Plan {
     zones: [zone("example.com"), zone("example.org")],
     hosts: [host("web.example.com", "192.0.2.1"), Host { ..host("example.org", "::1"), ttl: 60 }],
     aliases: [alias("www.example.com", "web.example.com"), alias("*.example.org", "example.com")],
-    mail_servers: [MailServer { domain: Name("example.com"), server: Name("web.example.com") }],
+    mail_servers: [mail("example.com", "web.example.com")],
     services: [
       Service { name: Name("_sip._tcp.example.com"), target: Name("example.org"), port: 5060 },
     ],
-    texts: [TextEntry { name: Name("example.com"), value: "v=spf1 mx -all" }],
+    texts: [txt("example.com", "v=spf1 mx -all")],
   }
 }
 

@@ -1,7 +1,7 @@
 import json
 import time
 import zonefile { Mailbox, Name, Plan, SerialDate, Snapshot, TextEntry, Zone, ZoneFile, build }
-import ./helpers { host, zone }
+import ./helpers { host, txt, zone }
 
 fn sample(web: Str = "192.0.2.10") -> Plan {
   Plan {
@@ -31,7 +31,7 @@ test "a new zone's SOA record has the date" {
 
 test "each zone counts its own changes, and starts again on a later day" {
   today = SerialDate("2027-01-09")
-  texts: List<TextEntry> = [TextEntry { name: Name("example.com"), value: "hello" }]
+  texts: List<TextEntry> = [txt("example.com")]
   var files = rebuild(sample(), [], today)
   files = rebuild(Plan { ..sample(), texts }, files, today)
   expect serials(files) == [2027010901, 2027010900]

@@ -1,5 +1,5 @@
-import zonefile { Delegation, Name, Plan, TextEntry, build }
-import ./helpers { alias, delegation, host, lines, refusal, zone }
+import zonefile { Delegation, Name, Plan, build }
+import ./helpers { alias, delegation, host, lines, refusal, txt, zone }
 
 test "a delegation is written in the zone above it" {
   lab = Delegation {
@@ -42,7 +42,7 @@ test "records at or beneath a delegation are reported, and left out" {
       host("pc.deep.lab.example.com", "192.0.2.1"),
     ],
     aliases: [alias("www.lab.example.com", "example.com")],
-    texts: [TextEntry { name: Name("lab.example.com"), value: "hello" }],
+    texts: [txt("lab.example.com")],
     delegations: [
       delegation("deep.lab.example.com", "b.net"),
       delegation("lab.example.com", "a.net"),

@@ -1,8 +1,10 @@
 // The records that hold a digest in hex.
 
 import json
-import zonefile { Kind, MailServer, Name, Plan, Snapshot, build }
-import ./helpers { delegation, ds, host, lines, refusal, sha256, sshfp, tlsa, warnings_of, zone }
+import zonefile { Kind, Plan, Snapshot, build }
+import ./helpers {
+  delegation, ds, host, lines, mail, refusal, sha256, sshfp, tlsa, warnings_of, zone,
+}
 
 fn plan_with(kind: Kind, digest_type: u8, hex: Str) -> Plan {
   var plan = Plan { zones: [zone("example.com")] }
@@ -87,7 +89,7 @@ test "a TLSA record beneath a name stops a wildcard from answering for it" {
   var plan = Plan {
     zones: [zone("example.com")],
     hosts: [host("*.example.com", "192.0.2.1")],
-    mail_servers: [MailServer { domain: Name("example.com"), server: Name("mx.example.com") }],
+    mail_servers: [mail("example.com", "mx.example.com")],
   }
 
   expect warnings_of(plan) == []

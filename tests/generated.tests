@@ -3,8 +3,8 @@
 import json
 import random
 import time
-import zonefile { MailServer, Name, Plan, SerialDate, Service, Snapshot, build, find_warnings }
-import ./helpers { alias, host, zone }
+import zonefile { Name, Plan, SerialDate, Service, Snapshot, build, find_warnings }
+import ./helpers { alias, host, mail, zone }
 import ./model { line_of, model }
 import ./plans { At, Digest, Item, Items, Place, Range, Small, TypeNumber, plan_of }
 import ./reader
@@ -98,7 +98,7 @@ test "a target of any shape gets the warning that the model says" {
   var plan = plan_of([])
   if each(false, true) { plan.zones.push(zone("53")) }
   plan.aliases = [alias("a.x", target), alias("b.x", "a.x"), alias("1.0.192.in-addr.arpa", target)]
-  plan.mail_servers = [MailServer { domain: Name("x"), server: Name(target) }]
+  plan.mail_servers = [mail("x", target)]
   plan.services = [Service { name: Name("x"), target: Name(target), port: 1 }]
   plan.zones.push(zone("z.ip6.arpa", server: target))
   expect compare_with_model(plan)
@@ -109,7 +109,7 @@ test "a host's name of any shape gets the warnings that the model says" {
   name = each("{label}.x", "*.{label}.x", "a.{label}")
   var plan = plan_of([:root_zone])
   plan.hosts.extend(["192.0.2.9", "192.0.2.10", "2001:db8::1f"].map(at => host(name, at)))
-  plan.mail_servers = [MailServer { domain: Name(name), server: Name(name) }]
+  plan.mail_servers = [mail(name, name)]
   expect compare_with_model(plan)
 }
 

@@ -1,5 +1,5 @@
-import zonefile { Host, Name, Plan, TextEntry, build }
-import ./helpers { address, alias, delegation, host, lines, refusal, zone }
+import zonefile { Host, Name, Plan, build }
+import ./helpers { address, alias, delegation, host, lines, refusal, txt, zone }
 
 fn lab_plan() -> Plan {
   addresses = [address("192.0.2.1"), address("2001:db8::1")]
@@ -12,7 +12,7 @@ fn lab_plan() -> Plan {
 
 test "a server inside its delegation has its addresses published, and nothing else" {
   var plan = lab_plan()
-  plan.texts.push(TextEntry { name: Name("ns.lab.example.com"), value: "rack 4" })
+  plan.texts.push(txt("ns.lab.example.com", "rack 4"))
   (files, hidden) = build(plan, [])
   expect lines(files[0])[1..]
     == ["lab 3600 IN NS ns.lab", "ns.lab 3600 IN A 192.0.2.1", "ns.lab 3600 IN AAAA 2001:db8::1"]

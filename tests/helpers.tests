@@ -2,8 +2,8 @@
 
 import addr { Addr }
 import zonefile {
-  AddressRange, Alias, CaaEntry, Delegation, DsEntry, Host, Mailbox, Name, OtherEntry, Plan,
-  Snapshot, SshfpEntry, TlsaEntry, Warning, Zone, ZoneFile,
+  AddressRange, Alias, CaaEntry, Delegation, DsEntry, Host, MailServer, Mailbox, Name, OtherEntry,
+  Plan, Snapshot, SshfpEntry, TextEntry, TlsaEntry, Warning, Zone, ZoneFile,
 }
 
 pub fn address(text: Str) -> Addr { addr.parse(text) else panic("not an address") }
@@ -19,6 +19,12 @@ pub fn ranged_zone(origin: Str, first: Str, last: Str) -> Zone {
 pub fn host(name: Str, at: Str) -> Host { Host { name: Name(name), addresses: [address(at)] } }
 
 pub fn alias(name: Str, target: Str) -> Alias { Alias { name: Name(name), target: Name(target) } }
+
+pub fn mail(domain: Str, server: Str) -> MailServer {
+  MailServer { domain: Name(domain), server: Name(server) }
+}
+
+pub fn txt(name: Str, value: Str = "hello") -> TextEntry { TextEntry { name: Name(name), value } }
 
 pub fn delegation(name: Str, server: Str) -> Delegation {
   Delegation { name: Name(name), servers: [Name(server)] }

@@ -1,5 +1,5 @@
-import zonefile { Name, Plan, TextEntry, build, find_warnings }
-import ./helpers { delegation, host, lines, warnings_of, zone }
+import zonefile { Name, Plan, build, find_warnings }
+import ./helpers { delegation, host, lines, txt, warnings_of, zone }
 
 fn faults(plan: Plan) -> List<Text> {
   warnings_of(plan).map(warning => "{warning.record_type()} {warning.name} in {warning.zone}")
@@ -25,7 +25,7 @@ test "a hyphen may only be within a host's label, and other types may have any n
     hosts: ["db-", "a.-b", "*", "3com", "xn--bcher-kva"].map(
       name => host("{name}.example.com", "192.0.2.7")
     ),
-    texts: [TextEntry { name: Name("_dmarc.example.com"), value: "v=DMARC1" }],
+    texts: [txt("_dmarc.example.com", "v=DMARC1")],
   }
 
   expect faults(plan)

@@ -1,7 +1,7 @@
 import addr { Addr }
 import json
-import zonefile { CaaEntry, Host, Mailbox, Name, Plan, Snapshot, TextEntry, Zone, build }
-import ./helpers { caa, delegation, ds, host, other, ranged_zone, sshfp, tlsa, zone }
+import zonefile { CaaEntry, Host, Mailbox, Name, Plan, Snapshot, Zone, build }
+import ./helpers { caa, delegation, ds, host, other, ranged_zone, sshfp, tlsa, txt, zone }
 
 const zones = `"zones": [{"origin": "Example.com", "servers": ["ns.example.net"], "contact": "dns@example.net"}]`
 
@@ -17,7 +17,7 @@ test "a zone's range is read" {
   expect json.decode_strict<Plan>(text).zones == [ranged_zone("x", "192.0.2.0", "192.0.2.63")]
 }
 
-fn plan_with_later_types() -> Plan {
+fn plan_with_checked_records() -> Plan {
   Plan {
     zones: [zone("example.com")],
     delegations: [delegation("lab.example.com", "ns.example.net")],
@@ -42,7 +42,7 @@ test "CAA, SSHFP, TLSA, DS and numbered records are read" {
       "key_tag": 12345, "algorithm": 13, "digest_type": 9, "digest": "EF"}],
     "other_records": [\{"name": "example.com", "number": 65, "data": "000100"}]}
     """
-  expect json.decode_strict<Plan>(text) == plan_with_later_types()
+  expect json.decode_strict<Plan>(text) == plan_with_checked_records()
 }
 
 test "a number that's out of range is refused, with its place in the plan" {
@@ -103,7 +103,7 @@ test "a saved snapshot with CAA, SSHFP, TLSA, DS and numbered records is recogni
       \{"name": "lab.example.com.", "ttl": 3600, "data": \{"ds": \{
         "key_tag": 12345, "algorithm": 13, "digest_type": 9, "digest": "7w=="}}}]}
     """
-  (files, _) = build(plan_with_later_types(), [json.decode_saved<Snapshot>(saved)])
+  (files, _) = build(plan_with_checked_records(), [json.decode_saved<Snapshot>(saved)])
   expect files[0].snapshot.serial == 7 and not files[0].is_changed
 }
 
@@ -116,7 +116,7 @@ test "any contact, address and text is unchanged after it's saved" (
   plan = Plan {
     zones: [Zone { ..zone("x"), contact: Mailbox("{user.first_bytes(62)}a@example.net") }],
     hosts: [Host { name: Name("x"), addresses: [at] }],
-    texts: [TextEntry { name: Name("x"), value: text.first_bytes(65_279) }],
+    texts: [txt("x", text.first_bytes(65_279))],
   }
 
   (files, _) = build(plan, [])

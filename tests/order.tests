@@ -1,9 +1,9 @@
 // Which refusal a plan gets if it has several problems, and the order of its warnings. The models
 // allow any of a plan's problems and give no warning about size, so they settle neither.
 
-import zonefile { Mailbox, Name, Plan, TextEntry, Zone }
+import zonefile { Mailbox, Plan, Zone }
 import ./helpers {
-  alias, caa, delegation, ds, host, other, refusal, sshfp, tlsa, warnings_of, zone,
+  alias, caa, delegation, ds, host, other, refusal, sshfp, tlsa, txt, warnings_of, zone,
 }
 
 fn sample() -> Plan {
@@ -58,7 +58,7 @@ test "a malformed record is refused even where it would be hidden" {
 test "a zone's warnings are about targets, then sizes, and then host names" {
   var plan = sample()
   plan.hosts.push(host("a_b.example.com", "192.0.2.7"))
-  plan.texts = [TextEntry { name: Name("m.example.com"), value: "a".repeat(65_279) }]
+  plan.texts = [txt("m.example.com", "a".repeat(65_279))]
   plan.aliases = [alias("z.example.com", "web")]
   expect warnings_of(plan).map(it => "{it.name} {it.reason.name}") == [
     "z.example.com. target_not_full_name",

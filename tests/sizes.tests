@@ -1,18 +1,14 @@
 import zonefile {
-  Delegation, Host, Kind, MailServer, Name, Plan, Pointer, Service, TextEntry, Warning, build,
-  find_warnings,
+  Delegation, Host, Kind, MailServer, Name, Plan, Pointer, Service, Warning, build, find_warnings,
 }
-import ./helpers { delegation, host, lines, warnings_of, zone }
+import ./helpers { delegation, host, lines, txt, warnings_of, zone }
 
 fn too_large(origin: Str, name: Str, kind: Kind) -> Warning {
   Warning { zone: Name(origin), name: Name(name), kind, target: none, reason: :too_large }
 }
 
 fn plan_with_texts(origin: Str, sizes: [Size]) -> Plan {
-  Plan {
-    zones: [zone(origin)],
-    texts: sizes.map(size => TextEntry { name: Name(origin), value: "a".repeat(size) }),
-  }
+  Plan { zones: [zone(origin)], texts: sizes.map(size => txt(origin, "a".repeat(size))) }
 }
 
 test "a text that no message can hold gets a warning" {

@@ -1,18 +1,9 @@
-import zonefile {
-  Kind, MailServer, Name, Plan, Pointer, Reason, Service, TextEntry, Warning, Zone, build,
-  find_warnings,
-}
-import ./helpers { alias, delegation, host, lines, warnings_of, zone }
+import zonefile { Kind, Name, Plan, Pointer, Reason, Service, Warning, Zone, build, find_warnings }
+import ./helpers { alias, delegation, host, lines, mail, txt, warnings_of, zone }
 
 fn warning(origin: Str, name: Str, kind: Kind, target: Str, reason: Reason) -> Warning {
   Warning { zone: Name(origin), name: Name(name), kind, target: Name(target), reason }
 }
-
-fn mail(domain: Str, server: Str) -> MailServer {
-  MailServer { domain: Name(domain), server: Name(server) }
-}
-
-fn text(name: Str) -> TextEntry { TextEntry { name: Name(name), value: "hello" } }
 
 test "a server that's an alias or has no address gets a warning" {
   var plan = Plan {
@@ -37,7 +28,7 @@ test "a server that's an alias or has no address gets a warning" {
 
   plan.hosts.push(host("*.example.com", "192.0.2.2"))
   expect warnings_of(plan) == [mx]
-  plan.texts.push(text("ns1.example.com"))
+  plan.texts.push(txt("ns1.example.com"))
   expect warnings_of(plan) == [mx, ns]
 }
 
@@ -53,7 +44,7 @@ test "a wildcard answers only beneath the closest name that exists" {
     zones: [zone("x")],
     hosts: [host("*.x", "::1"), host("host1.x", "192.0.2.1")],
     aliases: [alias("*.aliased.x", "host1.x")],
-    texts: [text("_ssh._tcp.host1.x"), text("_ssh._tcp.host2.x"), text("*.texts.x")],
+    texts: [txt("_ssh._tcp.host1.x"), txt("_ssh._tcp.host2.x"), txt("*.texts.x")],
   }
 
   expect judge(plan, each("host1.x", "host3.x", "foo.bar.x", "*.x", "*.bar.x", "1host2.x")) is none

@@ -1,9 +1,9 @@
-import zonefile { Name, Plan, TextEntry, build }
-import ./helpers { zone }
+import zonefile { Plan, build }
+import ./helpers { txt, zone }
 import ./reader
 
 fn read_back(value: Str) -> Text {
-  plan = Plan { zones: [zone("x")], texts: [TextEntry { name: Name("x"), value }] }
+  plan = Plan { zones: [zone("x")], texts: [txt("x", value)] }
   [_soa, _ns, text] = reader.load(build(plan, []).0[0].text()).lines else panic("not three records")
   text.value
 }
