@@ -1,9 +1,5 @@
-import zonefile { Plan, Reason, build, find_warnings }
-import ./helpers { alias, delegation, host, lines, txt, warnings_of, zone }
-
-fn faults(plan: Plan) -> List<(Text, Reason)> {
-  warnings_of(plan).map(warning => ("{warning.name}", warning.reason))
-}
+import zonefile { Plan, build, find_warnings }
+import ./helpers { alias, delegation, host, lines, target_warning, txt, warnings_of, zone }
 
 test "an alias that leads into a circle or to nothing is published, with a warning" {
   links = [("a", "b"), ("b", "a"), ("c", "a"), ("www", "wbe"), ("ftp", "web")]
@@ -35,7 +31,10 @@ test "a chain may end at any record, but not at a name that only has names benea
     ],
   }
 
-  expect faults(plan) == [("a.x.", :dead_end), ("a.y.", :dead_end)]
+  expect warnings_of(plan) == [
+    target_warning("x", "a.x", :cname, "a.y", :dead_end),
+    target_warning("y", "a.y", :cname, "empty.y", :dead_end),
+  ]
 }
 
 test "an alias under arpa may end at nothing, but may not go round in a circle" {
@@ -49,17 +48,26 @@ test "an alias under arpa may end at nothing, but may not go round in a circle" 
     ],
   }
 
-  expect faults(plan)
-    == [("a.x.", :dead_end), ("a.sharpa.", :dead_end), ("2.10.in-addr.arpa.", :circle)]
+  expect warnings_of(plan) == [
+    target_warning("x", "a.x", :cname, "1.10.in-addr.arpa", :dead_end),
+    target_warning("sharpa", "a.sharpa", :cname, "9.10.in-addr.arpa", :dead_end),
+    target_warning("10.in-addr.arpa", "2.10.in-addr.arpa", :cname, "2.10.in-addr.arpa", :circle),
+  ]
 }
 
 test "a chain runs through wildcards" {
   var plan = Plan { zones: [zone("x")], aliases: [alias("*.x", "web.x"), alias("a.x", "b.c.x")] }
-  expect faults(plan) == [("*.x.", :circle), ("a.x.", :circle)]
+  expect warnings_of(plan) == [
+    target_warning("x", "*.x", :cname, "web.x", :circle),
+    target_warning("x", "a.x", :cname, "b.c.x", :circle),
+  ]
   plan.hosts = [host("db.web.x", "::1")]
-  expect faults(plan) == [("*.x.", :dead_end), ("a.x.", :dead_end)]
+  expect warnings_of(plan) == [
+    target_warning("x", "*.x", :cname, "web.x", :dead_end),
+    target_warning("x", "a.x", :cname, "b.c.x", :dead_end),
+  ]
   plan.hosts = [host("web.x", "::1")]
-  expect faults(plan) == []
+  expect warnings_of(plan) == []
 }
 
 test "a chain isn't followed through a hidden alias, or judged at the root" {
@@ -73,5 +81,5 @@ test "a chain isn't followed through a hidden alias, or judged at the root" {
     delegations: [delegation("lab.x", "ns.example.net")],
   }
 
-  expect faults(plan) == []
+  expect warnings_of(plan) == []
 }

@@ -1,7 +1,6 @@
-import json
 import time
 import zonefile { Mailbox, Name, Plan, SerialDate, Snapshot, TextEntry, Zone, ZoneFile, build }
-import ./helpers { host, txt, zone }
+import ./helpers { host, rebuild, txt, zone }
 
 fn sample(web: Str = "192.0.2.10") -> Plan {
   Plan {
@@ -11,11 +10,6 @@ fn sample(web: Str = "192.0.2.10") -> Plan {
     }),
     hosts: [host("web.example.com", web)],
   }
-}
-
-// Builds the plan on the snapshots of the last files, which are saved as JSON in between.
-fn rebuild(plan: Plan, last: [ZoneFile], today: SerialDate?) -> List<ZoneFile> {
-  build(plan, last.map(file => json.decode_saved<Snapshot>(json.encode(file.snapshot))), today).0
 }
 
 fn serials(files: [ZoneFile]) -> List<u32> { files.map(file => file.snapshot.serial) }

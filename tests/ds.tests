@@ -1,5 +1,5 @@
-import zonefile { DsEntry, Plan, Zone, ZoneFile, build }
-import ./helpers { alias, caa, delegation, ds, host, lines, refusal, sha256, zone }
+import zonefile { DsEntry, Plan, Zone, build }
+import ./helpers { alias, caa, delegation, ds, host, lines, rebuild, refusal, sha256, zone }
 
 test "a DS record is published beside its delegation, and all else there is hidden" {
   plan = Plan {
@@ -19,13 +19,6 @@ test "a DS record is published beside its delegation, and all else there is hidd
     "the CAA record of lab.example.com. {reason}",
     "the DS record of x.lab.example.com. {reason}",
   ]
-}
-
-// Builds the plan from the snapshots of `last`, and expects nothing to be hidden.
-fn rebuild(plan: Plan, last: [ZoneFile]) -> List<ZoneFile> {
-  (files, hidden) = build(plan, last.map(file => file.snapshot))
-  expect hidden == []
-  files
 }
 
 test "at one of the plan's zones, a DS record changes the parent and a CAA record the child" {

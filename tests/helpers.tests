@@ -1,9 +1,11 @@
-// Short ways to write a plan and to read a file.
+// Short ways to write a plan, to build it, and to say what should come of it.
 
 import addr { Addr }
+import json
 import zonefile {
-  AddressRange, Alias, CaaEntry, Delegation, DsEntry, Host, MailServer, Mailbox, Name, OtherEntry,
-  Plan, Snapshot, SshfpEntry, TextEntry, TlsaEntry, Warning, Zone, ZoneFile,
+  AddressRange, Alias, CaaEntry, Delegation, DsEntry, Host, Kind, MailServer, Mailbox, Name,
+  OtherEntry, Plan, Reason, SerialDate, Snapshot, SshfpEntry, TextEntry, TlsaEntry, Warning, Zone,
+  ZoneFile,
 }
 
 pub fn address(text: Str) -> Addr { addr.parse(text) else panic("not an address") }
@@ -57,6 +59,15 @@ pub fn lines(file: ZoneFile) -> List<Text> {
   file.text().lines()[2..].map(line => line.words().list().join(" "))
 }
 
+// Builds the plan on the snapshots of the last files, which are saved as JSON in between, and
+// expects nothing to be hidden.
+pub fn rebuild(plan: Plan, last: [ZoneFile], today: SerialDate? = none) -> List<ZoneFile> {
+  previous = last.map(file => json.decode_saved<Snapshot>(json.encode(file.snapshot)))
+  (files, hidden) = zonefile.build(plan, previous, today)
+  expect hidden == []
+  files
+}
+
 pub fn warnings_of(plan: Plan) -> List<Warning> {
   zonefile.find_warnings(zonefile.build(plan, []).0)
 }
@@ -65,4 +76,20 @@ pub fn warnings_of(plan: Plan) -> List<Warning> {
 pub fn refusal(plan: Plan, previous: [Snapshot] = []) -> Text {
   _ = zonefile.build(plan, previous) catch problem { return "{problem}" }
   "it was accepted"
+}
+
+pub fn target_warning(origin: Str, name: Str, kind: Kind, target: Str, reason: Reason) -> Warning {
+  Warning { ..set_warning(origin, name, kind, reason), target: Name(target) }
+}
+
+pub fn too_large(origin: Str, name: Str, kind: Kind, type_number: u16? = none) -> Warning {
+  Warning { ..set_warning(origin, name, kind, :too_large), type_number }
+}
+
+pub fn illegal_host_name(origin: Str, name: Str) -> Warning {
+  set_warning(origin, name, :a, :illegal_host_name)
+}
+
+fn set_warning(origin: Str, name: Str, kind: Kind, reason: Reason) -> Warning {
+  Warning { zone: Name(origin), name: Name(name), kind, target: none, reason }
 }

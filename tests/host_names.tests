@@ -1,9 +1,5 @@
 import zonefile { Name, Plan, build, find_warnings }
-import ./helpers { delegation, host, lines, txt, warnings_of, zone }
-
-fn faults(plan: Plan) -> List<Text> {
-  warnings_of(plan).map(warning => "{warning.record_type()} {warning.name} in {warning.zone}")
-}
+import ./helpers { delegation, host, illegal_host_name, lines, txt, warnings_of, zone }
 
 test "each set of addresses at a name that no host may have is published, with a warning" {
   plan = Plan {
@@ -28,8 +24,10 @@ test "a hyphen may only be within a host's label, and other types may have any n
     texts: [txt("_dmarc.example.com", "v=DMARC1")],
   }
 
-  expect faults(plan)
-    == ["A a.-b.example.com. in example.com.", "A db-.example.com. in example.com."]
+  expect warnings_of(plan) == [
+    illegal_host_name("example.com", "a.-b.example.com"),
+    illegal_host_name("example.com", "db-.example.com"),
+  ]
 }
 
 test "a host's name is judged in each zone that publishes it, even as glue" {
@@ -40,12 +38,12 @@ test "a host's name is judged in each zone that publishes it, even as glue" {
   }
 
   expect build(plan, []).1.map(report => report.record.name) == [Name("my_vm.lab.example.com")]
-  expect faults(plan) == ["A ns_1.lab.example.com. in example.com."]
+  expect warnings_of(plan) == [illegal_host_name("example.com", "ns_1.lab.example.com")]
 
   plan.zones.push(zone("lab.example.com", server: "ns_1.lab.example.com"))
-  expect faults(plan) == [
-    "A ns_1.lab.example.com. in example.com.",
-    "A my_vm.lab.example.com. in lab.example.com.",
-    "A ns_1.lab.example.com. in lab.example.com.",
+  expect warnings_of(plan) == [
+    illegal_host_name("example.com", "ns_1.lab.example.com"),
+    illegal_host_name("lab.example.com", "my_vm.lab.example.com"),
+    illegal_host_name("lab.example.com", "ns_1.lab.example.com"),
   ]
 }

@@ -1,7 +1,9 @@
 // The records that are given by their type's number.
 
-import zonefile { Kind, Name, OtherEntry, Plan, Warning, build, find_warnings }
-import ./helpers { alias, caa, delegation, host, lines, other, refusal, warnings_of, zone }
+import zonefile { Kind, OtherEntry, Plan, build, find_warnings }
+import ./helpers {
+  alias, caa, delegation, host, lines, other, refusal, too_large, warnings_of, zone,
+}
 
 fn plan_with(other_records: [OtherEntry]) -> Plan {
   Plan { zones: [zone("example.com")], other_records }
@@ -65,19 +67,15 @@ fn of_size(number: u16, size: Size, byte: Str = "00") -> OtherEntry {
   other("example.com", number, byte.repeat(size))
 }
 
-fn too_large(type_number: u16) -> Warning {
-  apex = Name("example.com")
-  Warning { zone: apex, name: apex, kind: :other, target: none, reason: :too_large, type_number }
-}
-
 test "data that no message can hold gets a warning, and data that no record can hold is refused" {
   expect warnings_of(plan_with([of_size(65_280, 65_494)])) == []
 
   size = each(65_495, 65_535)
   (files, _) = build(plan_with([of_size(65_280, size)]), [])
   expect lines(files[0])[1] == "@ 3600 IN TYPE65280 \\# {size} {"00".repeat(size)}"
-  expect find_warnings(files) == [too_large(65_280)]
-  expect "{too_large(65_280)}"
+  warning = too_large("example.com", "example.com", :other, 65_280)
+  expect find_warnings(files) == [warning]
+  expect "{warning}"
     == "the TYPE65280 records of example.com. in example.com. "
       + "need over 65,535 bytes, which no DNS message can hold"
 
@@ -87,7 +85,8 @@ test "data that no message can hold gets a warning, and data that no record can 
 
 test "each number's records are counted apart" {
   first = of_size(65_280, 40_000)
-  expect warnings_of(plan_with([first, of_size(65_280, 40_000, "01")])) == [too_large(65_280)]
+  expect warnings_of(plan_with([first, of_size(65_280, 40_000, "01")]))
+    == [too_large("example.com", "example.com", :other, 65_280)]
   expect warnings_of(plan_with([first, of_size(65_281, 40_000, "01")])) == []
 }
 

@@ -1,11 +1,7 @@
 import zonefile {
-  Delegation, Host, Kind, MailServer, Name, Plan, Pointer, Service, Warning, build, find_warnings,
+  Delegation, Host, Kind, MailServer, Name, Plan, Pointer, Service, build, find_warnings,
 }
-import ./helpers { delegation, host, lines, txt, warnings_of, zone }
-
-fn too_large(origin: Str, name: Str, kind: Kind) -> Warning {
-  Warning { zone: Name(origin), name: Name(name), kind, target: none, reason: :too_large }
-}
+import ./helpers { delegation, host, lines, too_large, txt, warnings_of, zone }
 
 fn plan_with_texts(origin: Str, sizes: [Size]) -> Plan {
   Plan { zones: [zone(origin)], texts: sizes.map(size => txt(origin, "a".repeat(size))) }

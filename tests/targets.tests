@@ -1,9 +1,5 @@
-import zonefile { Kind, Name, Plan, Pointer, Reason, Service, Warning, Zone, build, find_warnings }
-import ./helpers { alias, delegation, host, lines, mail, txt, warnings_of, zone }
-
-fn warning(origin: Str, name: Str, kind: Kind, target: Str, reason: Reason) -> Warning {
-  Warning { zone: Name(origin), name: Name(name), kind, target: Name(target), reason }
-}
+import zonefile { Name, Plan, Pointer, Reason, Service, Zone, build, find_warnings }
+import ./helpers { alias, delegation, host, lines, mail, target_warning, txt, warnings_of, zone }
 
 test "a server that's an alias or has no address gets a warning" {
   var plan = Plan {
@@ -18,8 +14,8 @@ test "a server that's an alias or has no address gets a warning" {
     services: [Service { name: Name("_sip._tcp.example.com"), target: Name("."), port: 5060 }],
   }
 
-  mx = warning("example.com", "example.com", :mx, "mail.example.com", :target_is_alias)
-  ns = warning("example.org", "example.org", :ns, "ns1.example.com", :target_without_address)
+  mx = target_warning("example.com", "example.com", :mx, "mail.example.com", :target_is_alias)
+  ns = target_warning("example.org", "example.org", :ns, "ns1.example.com", :target_without_address)
   expect warnings_of(plan) == [mx, ns]
   expect "{mx}"
     == "the MX record of example.com. in example.com. has the target mail.example.com., which is an alias"
@@ -83,8 +79,8 @@ test "a name that's delegated away isn't judged, unless it's in a zone of the pl
 test "an NS record is judged in each zone that publishes it" {
   plan = Plan { zones: [zone("x"), zone("a.x", server: "ns.y"), zone("y")] }
   expect warnings_of(plan) == [
-    warning("x", "a.x", :ns, "ns.y", :target_without_address),
-    warning("a.x", "a.x", :ns, "ns.y", :target_without_address),
+    target_warning("x", "a.x", :ns, "ns.y", :target_without_address),
+    target_warning("a.x", "a.x", :ns, "ns.y", :target_without_address),
   ]
 }
 
@@ -133,7 +129,7 @@ test "a short name that's one of the plan's zones is a full name" {
   }
 
   expect warnings_of(plan)
-    == [warning("example.com", "example.com", :mx, "lan", :target_without_address)]
+    == [target_warning("example.com", "example.com", :mx, "lan", :target_without_address)]
   plan.hosts.push(host("lan", "192.0.2.20"))
   expect warnings_of(plan) == []
 }
