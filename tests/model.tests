@@ -3,8 +3,9 @@
 
 import addr { Addr }
 import zonefile {
-  BadRecord, Caa, Sshfp, Tlsa, Data, Defect, Ds, Kind, Other, RecordType, Tag, Hidden, Mx, Name,
-  Plan, Problem, Record, Seconds, Soa, Srv, Zone,
+  BadRecord, Caa, CaaEntry, Data, Defect, Ds, DsEntry, Hidden, Kind, Mx, Name, Other, OtherEntry,
+  Plan, Problem, Record, RecordType, Seconds, Soa, Srv, Sshfp, SshfpEntry, Tag, Tlsa, TlsaEntry,
+  Zone,
 }
 import ./reader { Line }
 
@@ -56,7 +57,7 @@ fn described(plan: Plan) -> List<Wish> {
     + plan.aliases.map(it => Wish { name: it.name, data: :cname(it.target), ttl: it.ttl })
     + plan.texts.map(it => Wish { name: it.name, data: :txt(it.value), ttl: it.ttl })
     + plan.pointers.map(it => Wish { name: it.name, data: :ptr(it.target), ttl: it.ttl })
-    + readings(plan).filter_map(reading => reading.wish())
+    + readings(plan).flatten().filter_map(reading => reading.wish())
 }
 
 // An entry that may be malformed. It stands for `data` if it has no defects.
@@ -64,103 +65,70 @@ data Reading {
   name: Name,
   ttl: Seconds?,
   record_type: RecordType,
-  index: Int,
   data: Data?,
   defects: List<Defect>,
+}
+
+// What an entry's fields come to, if they can be read at all, and what's wrong with them.
+type Fields = (Data?, List<Defect>)
+
+fn Reading.new(
+  name: Name,
+  ttl: Seconds?,
+  kind: Kind,
+  fields: Fields,
+  number: u16? = none,
+) -> Reading {
+  data = fields.0
+  var defects = fields.1
+  if data is some(given) and wire_form(given).size > 65_535 { defects.push(:too_long) }
+  Reading { name, ttl, record_type: RecordType { kind, number }, data, defects }
 }
 
 fn Reading.wish(self) -> Wish? {
   if @defects.is_empty() { Wish { name: @name, data: try @data, ttl: @ttl } } else { none }
 }
 
-fn readings(plan: Plan) -> List<Reading> {
-  var found = List<Reading>()
-  for index, it in plan.caa_records {
-    is_tag = 1 <= it.tag.size <= 15 and it.tag.bytes.all(c => c.is_letter() or c.is_digit())
-    data = Tag.of(it.tag.lower_ascii())
-      .map(tag => Data.caa(Caa { flags: it.flags, tag, value: it.value }))
-    defects: List<Defect> = if is_tag { [] } else { [:bad_tag] }
-    found.push(Reading {
-      name: it.name,
-      ttl: it.ttl,
-      record_type: RecordType { kind: :caa },
-      index,
-      data,
-      defects,
-    })
-  }
+// Each kind has a list of its own, so a reading's index is its entry's index in the plan.
+fn readings(plan: Plan) -> List<List<Reading>> {
+  [
+    plan.caa_records.map(it => Reading(it.name, it.ttl, :caa, read_caa(it))),
+    plan.sshfp_records.map(it => Reading(it.name, it.ttl, :sshfp, read_sshfp(it))),
+    plan.tlsa_records.map(it => Reading(it.name, it.ttl, :tlsa, read_tlsa(it))),
+    plan.ds_records.map(it => Reading(it.name, it.ttl, :ds, read_ds(it))),
+    plan.other_records.map(it => Reading(it.name, it.ttl, :other, read_other(it), it.number)),
+  ]
+}
 
-  for index, it in plan.sshfp_records {
-    (fingerprint, defects) = digest(it.fingerprint, it.fingerprint_type, [(1, 20), (2, 32)])
-    data = Data.sshfp(Sshfp {
-      algorithm: it.algorithm,
-      fingerprint_type: it.fingerprint_type,
-      fingerprint,
-    })
+fn read_caa(it: CaaEntry) -> Fields {
+  is_tag = 1 <= it.tag.size <= 15 and it.tag.bytes.all(c => c.is_letter() or c.is_digit())
+  data =
+    Tag.of(it.tag.lower_ascii()).map(tag => Data.caa(Caa { flags: it.flags, tag, value: it.value }))
+  (data, if is_tag { [] } else { [:bad_tag] })
+}
 
-    found.push(Reading {
-      name: it.name,
-      ttl: it.ttl,
-      record_type: RecordType { kind: :sshfp },
-      index,
-      data,
-      defects,
-    })
-  }
+fn read_sshfp(it: SshfpEntry) -> Fields {
+  SshfpEntry { algorithm, fingerprint_type, .. } = it
+  (fingerprint, defects) = digest(it.fingerprint, fingerprint_type, [(1, 20), (2, 32)])
+  (Data.sshfp(Sshfp { algorithm, fingerprint_type, fingerprint }), defects)
+}
 
-  for index, it in plan.tlsa_records {
-    (bytes, defects) = digest(it.data, it.matching_type, [(1, 32), (2, 64)])
-    data = Data.tlsa(Tlsa {
-      usage: it.usage,
-      selector: it.selector,
-      matching_type: it.matching_type,
-      data: bytes,
-    })
+fn read_tlsa(it: TlsaEntry) -> Fields {
+  TlsaEntry { usage, selector, matching_type, .. } = it
+  (data, defects) = digest(it.data, matching_type, [(1, 32), (2, 64)])
+  (Data.tlsa(Tlsa { usage, selector, matching_type, data }), defects)
+}
 
-    found.push(Reading {
-      name: it.name,
-      ttl: it.ttl,
-      record_type: RecordType { kind: :tlsa },
-      index,
-      data,
-      defects,
-    })
-  }
+fn read_ds(it: DsEntry) -> Fields {
+  DsEntry { key_tag, algorithm, digest_type, .. } = it
+  (bytes, defects) = digest(it.digest, digest_type, [(1, 20), (2, 32), (4, 48)])
+  (Data.ds(Ds { key_tag, algorithm, digest_type, digest: bytes }), defects)
+}
 
-  for index, it in plan.ds_records {
-    (bytes, defects) = digest(it.digest, it.digest_type, [(1, 20), (2, 32), (4, 48)])
-    data = Data.ds(Ds {
-      key_tag: it.key_tag,
-      algorithm: it.algorithm,
-      digest_type: it.digest_type,
-      digest: bytes,
-    })
-
-    found.push(Reading {
-      name: it.name,
-      ttl: it.ttl,
-      record_type: RecordType { kind: :ds },
-      index,
-      data,
-      defects,
-    })
-  }
-
-  for index, it in plan.other_records {
-    data = from_hex(it.data).map(bytes => Data.other(Other { number: it.number, data: bytes }))
-    var defects = number_defects(it.number)
-    if data is none { defects.push(:bad_hex) }
-    record_type = RecordType { kind: :other, number: it.number }
-    found.push(Reading { name: it.name, ttl: it.ttl, record_type, index, data, defects })
-  }
-
-  for edit reading in found {
-    if reading.data is some(data) and wire_form(data).size > 65_535 {
-      reading.defects.push(:too_long)
-    }
-  }
-
-  found
+fn read_other(it: OtherEntry) -> Fields {
+  defects = number_defects(it.number)
+  data = from_hex(it.data) else return (none, defects + [:bad_hex])
+  (Data.other(Other { number: it.number, data }), defects)
 }
 
 fn number_defects(number: u16) -> List<Defect> {
@@ -311,9 +279,9 @@ fn early_problems(plan: Plan) -> List<Problem> {
     if host.addresses.is_empty() { found.push(:no_addresses(host.name)) }
   }
 
-  for Reading { name, record_type, index, defects, .. } in readings(plan) {
-    for defect in defects {
-      found.push(:bad_record(BadRecord { name, record_type, index, defect }))
+  for list in readings(plan) {
+    for index, Reading { name, record_type, defects, .. } in list {
+      found += defects.map(defect => :bad_record(BadRecord { name, record_type, index, defect }))
     }
   }
 
