@@ -136,6 +136,12 @@ test "the serial carries over from one run to the next" {
   expect served_serial() == 2
 }
 
+test "a zone that leaves the plan keeps its file and its snapshot" {
+  publish(plan_of_zones([Name("example.com"), Name("example.org")]), "zones")
+  changing_nothing(() => publish(plan_of_zones([Name("example.org")]), "zones"))
+  expect served_serial() == 1
+}
+
 test "a warning is printed on every run, and the zone is still published" {
   var plan = plan_saying("a")
   plan.aliases = [Alias { name: Name("www.example.com"), target: Name("wbe.example.com") }]

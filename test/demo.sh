@@ -1,6 +1,6 @@
 #!/bin/sh
 # Runs the built demo on its own plan, on the largest record of each type that can fill one, with
-# dates, and on a folder that has been edited by hand.
+# dates, and on folders that have been edited by hand.
 set -eu
 
 mkdir -p tmp
@@ -91,3 +91,14 @@ printf '{"origin": "example.com",' > "$zone.json"
 expect_refused 1 "\"$zone.json\": must be JSON, but ends too soon"
 rm "$zone.json"
 expect_refused 1 'would start again at 2027010900' 2027-01-09
+
+# The zones are published in the plan's order, so the one before a link is already out when it fails.
+zones="$folder/linked"
+zone="$zones/2.0.192.in-addr.arpa.zone"
+run
+rm "$zones/example.com.zone"
+mv "$zone" "$zones/real"
+ln -s real "$zone"
+if run; then fail "it published through a link"; fi
+expect_said "\"$zone\": access is denied"
+[ -L "$zone" ] && [ -f "$zones/example.com.zone" ] || fail "with a link, it left: $(ls -l "$zones")"
